@@ -1,0 +1,45 @@
+// Exact fractions of any size. An area needs them, since each slanted cut can add a denominator.
+import big { Integer }
+
+// It's kept in lowest terms with a positive denominator, so that `==` compares values.
+pub type Fraction { numerator: Integer, denominator: Integer }
+
+pub fn Fraction.new(numerator: i128, denominator: i128 = 1) -> Fraction {
+  Fraction.of_integers(Integer.from_i128(numerator), Integer.from_i128(denominator))
+}
+
+pub fn Fraction.of_integers(numerator: Integer, denominator: Integer) -> Fraction {
+  require denominator.sign() > 0
+
+  divisor = gcd(numerator, denominator)
+  Fraction { numerator: divide(numerator, divisor), denominator: divide(denominator, divisor) }
+}
+
+// Knuth's method, which takes no gcd of two long numbers if either denominator is short.
+pub fn Fraction.plus(self, other: Fraction) -> Fraction {
+  common = gcd(@denominator, other.denominator)
+  own_part = divide(@denominator, common)
+  sum = @numerator.mul(divide(other.denominator, common)).add(other.numerator.mul(own_part))
+  divisor = gcd(sum, common)
+  Fraction {
+    numerator: divide(sum, divisor),
+    denominator: own_part.mul(divide(other.denominator, divisor)),
+  }
+}
+
+pub fn Fraction.is_at_least(self, whole: Int) -> Bool {
+  @numerator.compare(@denominator.mul_int(whole)) >= 0
+}
+
+pub fn Fraction.is_whole(self) -> Bool { @denominator.to_int() == 1 }
+
+// As in "7" or "-7/3".
+pub fn Fraction.exact_text(self) -> Text {
+  if @is_whole() { @numerator.decimal() } else { "{@numerator.decimal()}/{@denominator.decimal()}" }
+}
+
+fn gcd(a: Integer, b: Integer) -> Integer { a.magnitude.gcd(b.magnitude).to_integer() }
+
+fn divide(multiple: Integer, divisor: Integer) -> Integer {
+  (multiple.div_rem_truncated(divisor) else panic("a denominator is never zero")).quotient
+}

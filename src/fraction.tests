@@ -1,0 +1,10 @@
+type Positive = Int where 1 <= it <= 1_000_000
+
+test "a sum is in lowest terms" (a: i32, b: Positive, c: i32, d: Positive) {
+  expect Fraction(a, b).plus(Fraction(c, d)) == Fraction(a * d + c * b, b * d)
+}
+
+expect Fraction(-14, 6).exact_text() == "-7/3"
+expect Fraction(14, 2).exact_text() == "7"
+expect Fraction(1, 6).plus(Fraction(-1, 6)).exact_text() == "0"
+expect Fraction(6, 2).is_at_least(3) and not Fraction(8, 3).is_at_least(3)
