@@ -1,0 +1,142 @@
+// Parts of the plane, with exact unions, differences and areas.
+import big { Integer }
+import ./fraction { Fraction }
+import ./geometry { Edge, Line, Point }
+import ./sweep { Arrangement }
+
+// A closed path, with its region on the left. It may touch itself or another ring at a corner.
+pub type Ring = List<Edge>
+
+// Each ring borders just one connected part of what's outside the region, and parts that only
+// touch at a corner count as separate. Rings are in the order of their lowest vertices.
+pub type Region { pub readonly rings: List<Ring> }
+
+// Everything that the polygon winds around, in either direction.
+pub fn Region.of_polygon(corners: [Point]) -> Region {
+  var edges = List<Edge>()
+  for i, corner in corners {
+    next = corners[(i + 1) % corners.size]
+    if next != corner { edges.push(Edge.between(corner, next)) }
+  }
+
+  Region.enclosed_by(edges)
+}
+
+// The edges have to form closed paths.
+pub fn Region.enclosed_by(edges: [Edge]) -> Region { overlay(edges, []) }
+
+pub fn Region.union(regions: [Region]) -> Region {
+  Region.enclosed_by(regions.flat_map(region => region.edges()))
+}
+
+pub fn Region.without(self, other: Region) -> Region {
+  if other.is_empty() { self } else { overlay(@edges(), other.edges()) }
+}
+
+pub fn Region.is_empty(self) -> Bool { @rings.is_empty() }
+
+pub fn Region.edges(self) -> List<Edge> { @rings.flat_map(ring => ring) }
+
+pub fn Region.area(self) -> Fraction { enclosed_area(@edges()) }
+
+// The shoelace formula, by which a counterclockwise path adds area and a clockwise one takes it
+// away.
+pub fn enclosed_area(edges: [Edge]) -> Fraction {
+  var doubled_whole: i128 = 0, rest = Fraction(0)
+  for edge in edges {
+    Edge { from, to, .. } = edge
+    if from.w == 1 and to.w == 1 {
+      doubled_whole += from.x * to.y - to.x * from.y
+    } else {
+      cross = product(from.x, to.y).sub(product(to.x, from.y))
+      rest = rest.plus(Fraction.of_integers(cross, product(2 * from.w, to.w)))
+    }
+  }
+
+  rest.plus(Fraction(doubled_whole, 2))
+}
+
+fn product(a: i128, b: i128) -> Integer { Integer.from_i128(a).mul(Integer.from_i128(b)) }
+
+// What the kept edges wind around, and the removed edges don't.
+fn overlay(kept: [Edge], removed: [Edge]) -> Region {
+  edges = kept + removed
+  arrangement = sweep.arrange(edges)
+  Region { rings: trace_rings(arrangement, find_borders(arrangement, edges, kept.size)) }
+}
+
+// How many times the kept and the removed edges wind around a point.
+type Winding { kept: Int = 0, removed: Int = 0 }
+
+fn Winding.is_inside(self) -> Bool { @kept != 0 and @removed == 0 }
+
+// A segment of an arrangement that has the region on just one side, directed so that's its left.
+type Border { from: Int, to: Int, line: Line }
+
+fn find_borders(arrangement: Arrangement, edges: [Edge], kept_count: Int) -> List<Border> {
+  var borders = List<Border>(), right_of = List<Winding>()
+  for segment in arrangement.segments {
+    left = if segment.left is some(neighbor) { right_of[neighbor] } else { Winding {} }
+    var right = left
+    for source in segment.sources {
+      change = if edges[source].rises() { -1 } else { 1 }
+      if source < kept_count { right.kept += change } else { right.removed += change }
+    }
+
+    right_of.push(right)
+    if left.is_inside() == right.is_inside() { continue }
+    borders.push(
+      if left.is_inside() {
+        Border { from: segment.low, to: segment.high, line: segment.line }
+      } else {
+        Border { from: segment.high, to: segment.low, line: segment.line.reversed() }
+      }
+    )
+  }
+
+  borders
+}
+
+// Where several borders leave a vertex, the sharpest right turn stays beside the same outside part.
+fn trace_rings(arrangement: Arrangement, borders: [Border]) -> List<Ring> {
+  var leaving = List.filled(arrangement.vertices.size, List<Int>())
+  for i, border in borders { leaving[border.from].push(i) }
+
+  var rings = List<Ring>(), is_traced = List.filled(borders.size, false)
+  for start, first in borders {
+    // The first border that rises leaves the ring's lowest vertex, which is a true corner.
+    if is_traced[start] or first.to < first.from { continue }
+    var ring = List<Edge>(), at = start
+    while not is_traced[at] {
+      is_traced[at] = true
+      Border { from, to, line } = borders[at]
+      extend_ring(edit ring, Edge {
+        from: arrangement.vertices[from],
+        to: arrangement.vertices[to],
+        line,
+      })
+
+      at = leaving[to][0]
+      for other in leaving[to][1..] {
+        if turns_further_right(line, borders[other].line, borders[at].line) { at = other }
+      }
+    }
+
+    rings.push(ring)
+  }
+
+  rings
+}
+
+fn turns_further_right(heading: Line, a: Line, b: Line) -> Bool {
+  (side_a, side_b) = (heading.turn(a).sign(), heading.turn(b).sign())
+  if side_a == side_b { a.turn(b) > 0 } else { side_a < side_b }
+}
+
+fn extend_ring(edit ring: Ring, edge: Edge) {
+  if edit ring.last() is some(last) and last.line.turn(edge.line) == 0 {
+    last.to = edge.to
+  } else {
+    ring.push(edge)
+  }
+}
