@@ -103,14 +103,17 @@ proof fn stays_on_line(line: Line, x: Int, y: Int, w: Int, vertex: Vertex) {
   prove line.side(vertex) * w == 0
 }
 
-// A stretch of a line, which heads from `from` to `to`.
-pub data Edge { from: Vertex, to: Vertex, line: Line }
+// A stretch of a line, which heads from `from` to `to`. `shape` is the number of the drawn shape
+// that it came from, if any.
+pub data Edge { from: Vertex, to: Vertex, line: Line, shape: Int? = none }
 
 pub fn Edge.between(from: Point, to: Point) -> Edge {
   Edge { from: Vertex.at(from), to: Vertex.at(to), line: Line.through(from, to) }
 }
 
-pub fn Edge.reversed(self) -> Edge { Edge { from: @to, to: @from, line: @line.reversed() } }
+pub fn Edge.reversed(self) -> Edge {
+  Edge { ..self, from: @to, to: @from, line: @line.reversed() }
+}
 
 // Whether the edge runs in the order of a sweep. A level edge does if it heads right.
 pub fn Edge.rises(self) -> Bool { @line.dy > 0 or (@line.dy == 0 and @line.dx > 0) }

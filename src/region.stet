@@ -1,7 +1,7 @@
 // Parts of the plane, with exact unions, differences and areas.
 import big { Integer }
 import ./fraction { Fraction }
-import ./geometry { Edge, Line, Point }
+import ./geometry { Edge, Line, Point, Vertex }
 import ./sweep { Arrangement }
 
 // A closed path, with its region on the left. It may touch itself or another ring at a corner.
@@ -12,11 +12,11 @@ pub type Ring = List<Edge>
 pub type Region { pub readonly rings: List<Ring> }
 
 // Everything that the polygon winds around, in either direction.
-pub fn Region.of_polygon(corners: [Point]) -> Region {
+pub fn Region.of_polygon(corners: [Point], shape: Int? = none) -> Region {
   var edges = List<Edge>()
   for i, corner in corners {
     next = corners[(i + 1) % corners.size]
-    if next != corner { edges.push(Edge.between(corner, next)) }
+    if next != corner { edges.push(Edge { ..Edge.between(corner, next), shape }) }
   }
 
   Region.enclosed_by(edges)
@@ -62,7 +62,7 @@ fn product(a: i128, b: i128) -> Integer { Integer.from_i128(a).mul(Integer.from_
 fn overlay(kept: [Edge], removed: [Edge]) -> Region {
   edges = kept + removed
   arrangement = sweep.arrange(edges)
-  Region { rings: trace_rings(arrangement, find_borders(arrangement, edges, kept.size)) }
+  Region { rings: trace_rings(arrangement.vertices, find_borders(arrangement, edges, kept.size)) }
 }
 
 // How many times the kept and the removed edges wind around a point.
@@ -71,7 +71,7 @@ type Winding { kept: Int = 0, removed: Int = 0 }
 fn Winding.is_inside(self) -> Bool { @kept != 0 and @removed == 0 }
 
 // A segment of an arrangement that has the region on just one side, directed so that's its left.
-type Border { from: Int, to: Int, line: Line }
+type Border { from: Int, to: Int, line: Line, shape: Int? }
 
 fn find_borders(arrangement: Arrangement, edges: [Edge], kept_count: Int) -> List<Border> {
   var borders = List<Border>(), right_of = List<Winding>()
@@ -85,11 +85,12 @@ fn find_borders(arrangement: Arrangement, edges: [Edge], kept_count: Int) -> Lis
 
     right_of.push(right)
     if left.is_inside() == right.is_inside() { continue }
+    shape = edges[segment.sources[0]].shape
     borders.push(
       if left.is_inside() {
-        Border { from: segment.low, to: segment.high, line: segment.line }
+        Border { from: segment.low, to: segment.high, line: segment.line, shape }
       } else {
-        Border { from: segment.high, to: segment.low, line: segment.line.reversed() }
+        Border { from: segment.high, to: segment.low, line: segment.line.reversed(), shape }
       }
     )
   }
@@ -98,8 +99,8 @@ fn find_borders(arrangement: Arrangement, edges: [Edge], kept_count: Int) -> Lis
 }
 
 // Where several borders leave a vertex, the sharpest right turn stays beside the same outside part.
-fn trace_rings(arrangement: Arrangement, borders: [Border]) -> List<Ring> {
-  var leaving = List.filled(arrangement.vertices.size, List<Int>())
+fn trace_rings(vertices: [Vertex], borders: [Border]) -> List<Ring> {
+  var leaving = List.filled(vertices.size, List<Int>())
   for i, border in borders { leaving[border.from].push(i) }
 
   var rings = List<Ring>(), is_traced = List.filled(borders.size, false)
@@ -109,13 +110,8 @@ fn trace_rings(arrangement: Arrangement, borders: [Border]) -> List<Ring> {
     var ring = List<Edge>(), at = start
     while not is_traced[at] {
       is_traced[at] = true
-      Border { from, to, line } = borders[at]
-      extend_ring(edit ring, Edge {
-        from: arrangement.vertices[from],
-        to: arrangement.vertices[to],
-        line,
-      })
-
+      Border { from, to, line, shape } = borders[at]
+      extend_ring(edit ring, Edge { from: vertices[from], to: vertices[to], line, shape })
       at = leaving[to][0]
       for other in leaving[to][1..] {
         if turns_further_right(line, borders[other].line, borders[at].line) { at = other }

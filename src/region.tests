@@ -1,5 +1,4 @@
 import random
-import ./geometry { Vertex }
 import ./shapes { box, polygon }
 
 fn corners(region: Region) -> List<List<Vertex>> {

@@ -1,0 +1,71 @@
+// Reads what the sign maker asks for.
+import json { Json }
+import ./geometry { Length, Point }
+import ./region { Region }
+
+// Unless the job says otherwise, an island is large from a square of this many bridge widths.
+const large_island_widths = 10
+
+type Polygon = List<Point> where it.size >= 3, "needs at least three corners"
+type Area = Int where it >= 0
+
+data Shape is Json { name: Text?, outline: Polygon, holes: List<Polygon> = [] }
+
+data JobFile is Json {
+  bridge_width: Length,
+  max_bridge_length: Length = 2 * geometry.max_coordinate,
+  large_island_area: Area?,
+  openings: List<Shape>,
+  protected: List<Shape> = [],
+}
+
+pub data Job {
+  bridge_width: Length,
+  max_bridge_length: Length,
+  large_island_area: Int,
+  open: Region,
+  protected: Region,
+  opening_names: List<Text>,  // They're indexed by the `shape` of an edge of `open`.
+}
+
+pub data InvalidJob { message: Text }
+
+pub fn parse(source: [u8]) -> Job {
+  file = json.decode_strict<JobFile>(source) catch e { fail InvalidJob { message: "{e}" } }
+  Job {
+    bridge_width: file.bridge_width,
+    max_bridge_length: file.max_bridge_length,
+    large_island_area: file.large_island_area else (large_island_widths * file.bridge_width).pow(2),
+    open: fill_shapes(file.openings, "openings"),
+    protected: fill_shapes(file.protected, "protected"),
+    opening_names: List.filled_by(
+      file.openings.size,
+      i => file.openings[i].name else "openings[{i}]",
+    ),
+  }
+}
+
+fn fill_shapes(shapes: [Shape], field: Str) -> Region {
+  Region.union(List.filled_by(shapes.size, i => fill_shape(shapes[i], i, "{field}[{i}]")))
+}
+
+fn fill_shape(shape: Shape, number: Int, path: Str) -> Region {
+  outline = fill_polygon(shape.outline, number, "{path}.outline")
+  holes = Region.union(
+    List.filled_by(shape.holes.size, i => fill_polygon(shape.holes[i], number, "{path}.holes[{i}]"))
+  )
+
+  // A hole that's listed under the wrong shape would otherwise be cut away with no warning.
+  if not holes.is_empty() and not holes.without(outline).is_empty() {
+    fail InvalidJob { message: "\"{path}.holes\": must lie within the outline" }
+  }
+
+  outline.without(holes)
+}
+
+// A polygon with no area is refused, since as a detail it would protect nothing.
+fn fill_polygon(corners: Polygon, number: Int, path: Str) -> Region {
+  filled = Region.of_polygon(corners, number)
+  if filled.is_empty() { fail InvalidJob { message: "\"{path}\": encloses no area" } }
+  filled
+}
