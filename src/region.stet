@@ -8,7 +8,8 @@ import ./sweep { Arrangement }
 pub type Ring = List<Edge>
 
 // Each ring borders just one connected part of what's outside the region, and parts that only
-// touch at a corner count as separate. Rings are in the order of their lowest vertices.
+// touch at a corner count as separate. Rings are in the order that a sweep meets them, and each
+// starts at its lowest vertex.
 pub type Region { pub readonly rings: List<Ring> }
 
 // Everything that the polygon winds around, in either direction.
@@ -98,30 +99,40 @@ fn find_borders(arrangement: Arrangement, edges: [Edge], kept_count: Int) -> Lis
   borders
 }
 
-// Where several borders leave a vertex, the sharpest right turn stays beside the same outside part.
 fn trace_rings(vertices: [Vertex], borders: [Border]) -> List<Ring> {
   var leaving = List.filled(vertices.size, List<Int>())
   for i, border in borders { leaving[border.from].push(i) }
 
   var rings = List<Ring>(), is_traced = List.filled(borders.size, false)
   for start, first in borders {
-    // The first border that rises leaves the ring's lowest vertex, which is a true corner.
-    if is_traced[start] or first.to < first.from { continue }
-    var ring = List<Edge>(), at = start
+    if is_traced[start] { continue }
+
+    // The first border either leaves the ring's lowest vertex, which is a true corner, or ends
+    // there.
+    var at = if first.from < first.to { start } else { next_border(borders, leaving, first) }
+    var ring = List<Edge>()
     while not is_traced[at] {
       is_traced[at] = true
       Border { from, to, line, shape } = borders[at]
       extend_ring(edit ring, Edge { from: vertices[from], to: vertices[to], line, shape })
-      at = leaving[to][0]
-      for other in leaving[to][1..] {
-        if turns_further_right(line, borders[other].line, borders[at].line) { at = other }
-      }
+      at = next_border(borders, leaving, borders[at])
     }
 
     rings.push(ring)
   }
 
   rings
+}
+
+// Where several borders leave a vertex, the sharpest right turn stays beside the same outside part.
+fn next_border(borders: [Border], leaving: [List<Int>], arriving: Border) -> Int {
+  choices = leaving[arriving.to]
+  var best = choices[0]
+  for other in choices[1..] {
+    if turns_further_right(arriving.line, borders[other].line, borders[best].line) { best = other }
+  }
+
+  best
 }
 
 fn turns_further_right(heading: Line, a: Line, b: Line) -> Bool {

@@ -1,0 +1,32 @@
+// Boxes with whole-number sides.
+import ./geometry { Edge, Vertex }
+
+pub data Bounds { left: Int, bottom: Int, right: Int, top: Int }
+
+// The smallest box around a closed path.
+pub fn Bounds.around(path: [Edge]) -> Bounds {
+  require not path.is_empty()
+
+  var bounds = Bounds.of(path[0].from)
+  for edge in path {
+    corner = Bounds.of(edge.from)
+    bounds = Bounds {
+      left: min(bounds.left, corner.left),
+      bottom: min(bounds.bottom, corner.bottom),
+      right: max(bounds.right, corner.right),
+      top: max(bounds.top, corner.top),
+    }
+  }
+
+  bounds
+}
+
+// The whole numbers on each side of the vertex.
+pub fn Bounds.of(vertex: Vertex) -> Bounds {
+  Bounds {
+    left: Int(vertex.x.floor_div(vertex.w)),
+    bottom: Int(vertex.y.floor_div(vertex.w)),
+    right: Int(-(-vertex.x).floor_div(vertex.w)),
+    top: Int(-(-vertex.y).floor_div(vertex.w)),
+  }
+}

@@ -1,0 +1,73 @@
+// Finds the pieces of material that the openings leave.
+import ./bounds { Bounds }
+import ./fraction { Fraction }
+import ./geometry { Vertex }
+import ./region { Region }
+import ./sweep
+
+// Pieces of material are numbered. Piece 0 is the frame, and the islands count up from 1.
+pub const frame = 0
+
+pub data Island {
+  area: Fraction,  // This leaves out any openings inside it.
+  bounds: Bounds,
+  lowest_corner: Vertex,
+  opening: Int?,  // This is the drawn shape that borders it at that corner.
+}
+
+pub type Stencil {
+  pub readonly open: Region,
+  pub readonly ring_pieces: List<Size>,  // This is the piece that each ring of `open` borders.
+  pub readonly islands: List<Island>,
+}
+
+pub fn Stencil.new(take open: Region) -> Stencil {
+  ring_pieces = find_ring_pieces(open)
+  var islands = List<Island>()
+  for i, ring in open.rings {
+    piece = ring_pieces[i]
+    if piece == frame { continue }
+
+    // An island's outer ring comes before the rings of the openings inside it.
+    area = region.enclosed_area(ring.map(edge => edge.reversed()))
+    if piece > islands.size {
+      islands.push(Island {
+        area,
+        bounds: Bounds.around(ring),
+        lowest_corner: ring[0].from,
+        opening: ring[0].shape,
+      })
+    } else {
+      islands[piece - 1].area = islands[piece - 1].area.plus(area)
+    }
+  }
+
+  Stencil { open, ring_pieces, islands }
+}
+
+pub fn Stencil.island(self, piece: Int) -> read Island { @islands[piece - 1] }
+
+// The sweep first meets each ring from outside it. If that side is open, the ring surrounds a new
+// island. Otherwise it's cut into the same piece as the nearest ring to its left.
+fn find_ring_pieces(open: Region) -> List<Size> {
+  edges = open.edges()
+  var edge_rings = List<Int>()
+  for i, ring in open.rings { edge_rings.grow_by(ring.size, i) }
+
+  segments = sweep.arrange(edges).segments
+  var pieces = List<Size>(), island_count = 0
+  for segment in segments {
+    edge = segment.sources[0]
+    if edge_rings[edge] < pieces.size { continue }
+    if edges[edge].rises() {
+      island_count += 1
+      pieces.push(island_count)
+    } else if segment.left is some(neighbor) {
+      pieces.push(pieces[edge_rings[segments[neighbor].sources[0]]])
+    } else {
+      pieces.push(frame)
+    }
+  }
+
+  pieces
+}
