@@ -121,3 +121,13 @@ pub fn Edge.rises(self) -> Bool { @line.dy > 0 or (@line.dy == 0 and @line.dx > 
 pub fn Edge.rising(self) -> Edge {
   if @rises() { self } else { @reversed() }
 }
+
+// Swaps x and y. The edge is also reversed, so that what was on its left still is.
+pub fn Edge.transposed(self) -> Edge {
+  Edge {
+    ..self,
+    from: Vertex { x: @to.y, y: @to.x, w: @to.w },
+    to: Vertex { x: @from.y, y: @from.x, w: @from.w },
+    line: Line { dx: -@line.dy, dy: -@line.dx, offset: @line.offset },
+  }
+}

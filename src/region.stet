@@ -59,6 +59,24 @@ pub fn enclosed_area(edges: [Edge]) -> Fraction {
 
 fn product(a: i128, b: i128) -> Integer { Integer.from_i128(a).mul(Integer.from_i128(b)) }
 
+// A trapezoid between two of a region's edges, given by their numbers, and the heights
+// of two vertices.
+pub data Gap { left: Int, right: Int, bottom: Vertex, top: Vertex }
+
+// Given the edges of two regions, finds everywhere that a level line can cross the first without
+// entering the second, from bottom to top.
+pub fn gaps(own: [Edge], avoided: [Edge]) -> List<Gap> {
+  edges = own + avoided
+  arrangement = sweep.arrange(edges)
+  sides = find_sides(arrangement, edges, own.size)
+  Arrangement { vertices, segments, cells } = arrangement
+  cells.filter_map(cell => {
+    (left, right) = (segments[cell.left].sources[0], segments[cell.right].sources[0])
+    if not sides[cell.left].right or left >= own.size or right >= own.size { return none }
+    Gap { left, right, bottom: vertices[cell.bottom], top: vertices[cell.top] }
+  })
+}
+
 // What the kept edges wind around, and the removed edges don't.
 fn overlay(kept: [Edge], removed: [Edge]) -> Region {
   edges = kept + removed
@@ -71,11 +89,11 @@ type Winding { kept: Int = 0, removed: Int = 0 }
 
 fn Winding.is_inside(self) -> Bool { @kept != 0 and @removed == 0 }
 
-// A segment of an arrangement that has the region on just one side, directed so that's its left.
-type Border { from: Int, to: Int, line: Line, shape: Int? }
+// Whether the region is on each side of a segment.
+type Sides { left: Bool, right: Bool }
 
-fn find_borders(arrangement: Arrangement, edges: [Edge], kept_count: Int) -> List<Border> {
-  var borders = List<Border>(), right_of = List<Winding>()
+fn find_sides(arrangement: Arrangement, edges: [Edge], kept_count: Int) -> List<Sides> {
+  var sides = List<Sides>(), right_of = List<Winding>()
   for segment in arrangement.segments {
     left = if segment.left is some(neighbor) { right_of[neighbor] } else { Winding {} }
     var right = left
@@ -85,15 +103,31 @@ fn find_borders(arrangement: Arrangement, edges: [Edge], kept_count: Int) -> Lis
     }
 
     right_of.push(right)
-    if left.is_inside() == right.is_inside() { continue }
+    sides.push(Sides { left: left.is_inside(), right: right.is_inside() })
+  }
+
+  sides
+}
+
+// A segment of an arrangement that has the region on just one side, directed so that's its left.
+type Border { from: Int, to: Int, line: Line, shape: Int? }
+
+fn find_borders(arrangement: Arrangement, edges: [Edge], kept_count: Int) -> List<Border> {
+  var borders = List<Border>()
+  for i, sides in find_sides(arrangement, edges, kept_count) {
+    if sides.left == sides.right { continue }
+    segment = arrangement.segments[i]
     shape = edges[segment.sources[0]].shape
-    borders.push(
-      if left.is_inside() {
-        Border { from: segment.low, to: segment.high, line: segment.line, shape }
-      } else {
-        Border { from: segment.high, to: segment.low, line: segment.line.reversed(), shape }
-      }
-    )
+    if sides.left {
+      borders.push(Border { from: segment.low, to: segment.high, line: segment.line, shape })
+    } else {
+      borders.push(Border {
+        from: segment.high,
+        to: segment.low,
+        line: segment.line.reversed(),
+        shape,
+      })
+    }
   }
 
   borders

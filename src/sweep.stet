@@ -7,7 +7,7 @@ pub data Segment {
   low: Int,
   high: Int,
   line: Line,  // It heads from low to high.
-  sources: List<Int>,  // These are the given edges that run along it.
+  sources: List<Int>,  // These are the given edges that run along it, in order.
   left: Int?,  // This is the nearest segment to the left of its start, which has a lower number.
 }
 
