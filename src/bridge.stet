@@ -1,0 +1,103 @@
+// Places the shortest bridge that a corridor has room for.
+import ./bounds { Bounds }
+import ./corridor { Corridor, Direction, Section }
+import ./geometry { Coordinate, Edge, Length, Line, Vertex }
+import ./region { Ring }
+import ./spans { Span }
+
+pub data Bridge {
+  direction: Direction,
+  pieces: (Size, Size),  // The first is at its left or lower end.
+  band: Span,  // Its sides are at these values of y if it's horizontal, and of x if it's vertical.
+  length: Length,  // This is the longest line along it, rounded up.
+  room: Int,  // This is how wide it could be at that length.
+  outline: Ring,  // This is the material that it adds. Its ends follow the walls that it meets.
+}
+
+// Of the shortest bridges, returns the one in the middle of the most room.
+pub fn shortest(corridor: Corridor, width: Length, max_length: Length) -> Bridge? {
+  claim if result is some(bridge) { bridge.band.width() == width and bridge.length <= max_length }
+
+  var room = try find_room(corridor, width, max_length), length = max_length, too_short = 0
+  while length - too_short > 1 {
+    trial = (too_short + length) / 2
+    if find_room(corridor, width, trial) is some(found) {
+      room = found
+      length = trial
+    } else {
+      too_short = trial
+    }
+  }
+
+  band = room.middle(width)
+  Bridge {
+    direction: corridor.direction,
+    pieces: (corridor.left_piece, corridor.right_piece),
+    band,
+    length,
+    room: room.width(),
+    outline: trace_outline(corridor, band),
+  }
+}
+
+fn find_room(corridor: Corridor, width: Length, length: Int) -> Span? {
+  too_long = corridor.sections.filter_map(
+    section => where_apart(section, section.left.line, section.right.line, length)
+  )
+  room = try spans.widest_clear(try corridor.span(), too_long)
+  if room.width() >= width { room } else { none }
+}
+
+// The heights in a section at which one rising line is more than `distance` to the right of
+// another, widened to whole numbers.
+fn where_apart(section: Section, left: Line, right: Line, distance: Int) -> Span? {
+  // At height y, the excess over `distance` is (base + slope * y) / (left.dy * right.dy).
+  base: i128 = right.offset * left.dy - left.offset * right.dy - distance * left.dy * right.dy
+  slope: i128 = right.turn(left)
+  at_bottom = base * section.bottom.w + slope * section.bottom.y > 0
+  at_top = base * section.top.w + slope * section.top.y > 0
+  if not at_bottom and not at_top { return none }
+  Span {
+    low: if at_bottom { Bounds.of(section.bottom).bottom } else { Int((-base).floor_div(slope)) },
+    high: if at_top { Bounds.of(section.top).top } else { -Int(base.floor_div(slope)) },
+  }
+}
+
+// Goes up the right wall and down the left one, with level edges wherever those don't join.
+fn trace_outline(corridor: Corridor, band: Span) -> Ring {
+  up = clip_wall(corridor.sections.map(section => section.right), band)
+  down = clip_wall(corridor.sections.map(section => section.left), band).reversed()
+  ends = up + down.map(edge => edge.reversed())
+  var outline = List<Edge>()
+  for i, edge in ends {
+    outline.push(edge)
+    next = ends[(i + 1) % ends.size].from
+    if next == edge.to { continue }
+    line = level_line(Bounds.of(next).bottom)
+    outline.push(Edge {
+      from: edge.to,
+      to: next,
+      line: if edge.to.is_before(next) { line } else { line.reversed() },
+    })
+  }
+
+  // Transposing reverses each edge, so their order has to be reversed too.
+  if corridor.direction is :vertical { outline.reverse() }
+  corridor.direction.orient(outline)
+}
+
+fn clip_wall(take wall: List<Edge>, band: Span) -> List<Edge> {
+  wall.dedup()
+  wall.filter_map(edge => {
+    (low, high) = (at_height(edge.line, band.low), at_height(edge.line, band.high))
+    from = if edge.from.is_below(low) { low } else { edge.from }
+    to = if high.is_below(edge.to) { high } else { edge.to }
+    if from.is_below(to) { Edge { ..edge, from, to } } else { none }
+  })
+}
+
+fn level_line(y: Coordinate) -> Line { Line.through((0, y), (1, y)) }
+
+fn at_height(wall: Line, y: Coordinate) -> Vertex {
+  wall.crossing(level_line(y)) else panic("a section's walls aren't level")
+}
