@@ -1,0 +1,98 @@
+// Chooses which links tie the islands to the frame. It knows nothing of their shapes.
+import ./stencil { frame }
+
+// Two pieces that a bridge could join.
+pub type Link = (Size, Size)
+
+// A link to a piece that's one step nearer the frame. `depth` counts the steps.
+pub data Tie { link: Size, parent: Size, depth: Int }
+pub type Support = fixed | tied(Tie) | unsupported
+
+spec fn is_held(supports: [Support], piece: Int) -> Bool { supports[piece] is not :unsupported }
+
+// Since the depth falls at each step, following ties from any piece ends at the frame.
+spec fn is_sound(supports: [Support], links: [Link], piece: Int) -> Bool {
+  match supports[piece] {
+    :fixed => piece == frame
+    :unsupported => piece != frame
+    :tied(tie) => piece != frame
+      and tie.link < links.size
+      and tie.parent < supports.size
+      and joins(links[tie.link], piece, tie.parent)
+      and tie.depth >= 1
+      and match supports[tie.parent] {
+        :fixed => tie.depth == 1
+        :tied(next) => tie.depth == next.depth + 1
+        :unsupported => false
+      }
+  }
+}
+
+spec fn joins(link: Link, a: Int, b: Int) -> Bool {
+  (link.0 == a and link.1 == b) or (link.0 == b and link.1 == a)
+}
+
+// Grows a tree from the frame, always by the first link that reaches a new piece (Prim's
+// algorithm). If the links are in order of length, no tree over those pieces is shorter.
+pub fn connect(piece_count: Size, links: [Link]) -> List<Support> {
+  require piece_count > frame
+  require every link in links { link.0 < piece_count and link.1 < piece_count }
+
+  // Every island has a chain of links to the frame, or is marked as unsupported.
+  claim result.size == piece_count
+  claim every piece in 0..piece_count { is_sound(result, links, piece) }
+
+  // No island is given up while a link could join it to something that's held.
+  claim every link in links { is_held(result, link.0) == is_held(result, link.1) }
+
+  links_at = links_by_piece(piece_count, links)
+  var supports = List.filled(piece_count, Support.unsupported)
+  supports[frame] = :fixed
+  var waiting = Heap<Size>()
+  offer(edit waiting, links_at[frame])
+  loop {
+    invariant supports.size == piece_count
+    invariant every piece in 0..piece_count { is_sound(supports, links, piece) }
+    invariant every i, link in links {
+      is_held(supports, link.0) == is_held(supports, link.1) or waiting.items().has(i)
+    }
+
+    link = waiting.pop((a, b) => a < b) else break
+    (one, other) = links[link]
+    (parent, piece) = if supports[one] is :unsupported { (other, one) } else { (one, other) }
+    if supports[piece] is :unsupported and supports[parent].depth() is some(depth) {
+      supports[piece] = :tied(Tie { link, parent, depth: depth + 1 })
+      offer(edit waiting, links_at[piece])
+    }
+  }
+
+  supports
+}
+
+fn Support.depth(self) -> Int? {
+  match self {
+    :fixed => 0
+    :tied(tie) => tie.depth
+    :unsupported => none
+  }
+}
+
+fn offer(edit waiting: Heap<Size>, links: [Size]) {
+  claim every link in (old waiting).items() { waiting.items().has(link) }
+  claim every link in links { waiting.items().has(link) }
+
+  for link in links { waiting.push(link, (a, b) => a < b) }
+}
+
+pub fn links_by_piece(piece_count: Size, links: [Link]) -> List<List<Size>> {
+  claim result.size == piece_count
+  claim every i, link in links { result[link.0].has(i) and result[link.1].has(i) }
+
+  var found = List.filled(piece_count, List<Size>())
+  for i, link in links {
+    found[link.0].push(i)
+    found[link.1].push(i)
+  }
+
+  found
+}
