@@ -38,6 +38,20 @@ pub fn Fraction.exact_text(self) -> Text {
   if @is_whole() { @numerator.decimal() } else { "{@numerator.decimal()}/{@denominator.decimal()}" }
 }
 
+// Rounded to thousandths, as in "7" or "-2.333".
+pub fn Fraction.decimal_text(self) -> Text {
+  rounded = @numerator.mul_int(1000).div_rounded(@denominator, :half_even)
+    else panic("a denominator is never zero")
+  digits = rounded.abs().decimal().pad_start(4, '0')
+  (whole, places) = (digits[..digits.size - 3], digits[digits.size - 3..])
+  sign = if rounded.negative { "-" } else { "" }
+  "{sign}{whole}.{places}".without_trailing_zeros()
+}
+
+pub fn Fraction.has_exact_decimal_text(self) -> Bool {
+  @denominator.to_int() is some(denominator) and 1000 % denominator == 0
+}
+
 fn gcd(a: Integer, b: Integer) -> Integer { a.magnitude.gcd(b.magnitude).to_integer() }
 
 fn divide(multiple: Integer, divisor: Integer) -> Integer {

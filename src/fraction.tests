@@ -8,3 +8,9 @@ expect Fraction(-14, 6).exact_text() == "-7/3"
 expect Fraction(14, 2).exact_text() == "7"
 expect Fraction(1, 6).plus(Fraction(-1, 6)).exact_text() == "0"
 expect Fraction(6, 2).is_at_least(3) and not Fraction(8, 3).is_at_least(3)
+
+expect [Fraction(100), Fraction(-1, 2), Fraction(2, 3), Fraction(-1, 3000)].map(
+  n => n.decimal_text()
+) == ["100", "-0.5", "0.667", "0"]
+
+expect Fraction(1, 8).has_exact_decimal_text() and not Fraction(1, 16).has_exact_decimal_text()

@@ -2,6 +2,7 @@
 import json { Json }
 import ./geometry { Length, Point }
 import ./region { Region }
+import ./stencil { Island }
 
 // Unless the job says otherwise, an island is large from a square of this many bridge widths.
 const large_island_widths = 10
@@ -26,6 +27,10 @@ pub data Job {
   open: Region,
   protected: Region,
   opening_names: List<Text>,  // They're indexed by the `shape` of an edge of `open`.
+}
+
+pub fn Job.opening_around(self, island: Island) -> Str {
+  @opening_names[island.opening else panic("every edge of a job's openings has a shape")]
 }
 
 pub data InvalidJob { message: Text }
