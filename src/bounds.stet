@@ -30,3 +30,11 @@ pub fn Bounds.of(vertex: Vertex) -> Bounds {
     top: Int(-(-vertex.y).floor_div(vertex.w)),
   }
 }
+
+pub fn Bounds.grown(self, x: Int, y: Int) -> Bounds {
+  Bounds { left: @left - x, bottom: @bottom - y, right: @right + x, top: @top + y }
+}
+
+pub fn Bounds.transposed(self) -> Bounds {
+  Bounds { left: @bottom, bottom: @left, right: @top, top: @right }
+}

@@ -14,14 +14,30 @@ pub data Bridge {
   outline: Ring,  // This is the material that it adds. Its ends follow the walls that it meets.
 }
 
-// Of the shortest bridges, returns the one in the middle of the most room.
-pub fn shortest(corridor: Corridor, width: Length, max_length: Length) -> Bridge? {
+// Lower is better. Of two bridges that are as short, the one with more room is further from a
+// corner.
+pub fn Bridge.rank(self) -> (Int, Int) { (@length, -@room) }
+
+pub fn Bridge.other_end(self, piece: Size) -> Size {
+  if @pieces.0 == piece { @pieces.1 } else { @pieces.0 }
+}
+
+// Of the shortest bridges that stay out of `avoided`, returns the one in the middle of the most
+// room.
+pub fn shortest(
+  corridor: Corridor,
+  width: Length,
+  max_length: Length,
+  avoided: Bounds? = none,
+) -> Bridge? {
   claim if result is some(bridge) { bridge.band.width() == width and bridge.length <= max_length }
 
-  var room = try find_room(corridor, width, max_length), length = max_length, too_short = 0
+  blocked: List<Span> = if avoided is some(box) { where_overlapping(corridor, box) } else { [] }
+  var room = try find_room(corridor, width, max_length, blocked)
+  var length = max_length, too_short = 0
   while length - too_short > 1 {
     trial = (too_short + length) / 2
-    if find_room(corridor, width, trial) is some(found) {
+    if find_room(corridor, width, trial, blocked) is some(found) {
       room = found
       length = trial
     } else {
@@ -40,12 +56,25 @@ pub fn shortest(corridor: Corridor, width: Length, max_length: Length) -> Bridge
   }
 }
 
-fn find_room(corridor: Corridor, width: Length, length: Int) -> Span? {
+fn find_room(corridor: Corridor, width: Length, length: Int, blocked: [Span]) -> Span? {
   too_long = corridor.sections.filter_map(
     section => where_apart(section, section.left.line, section.right.line, length)
   )
-  room = try spans.widest_clear(try corridor.span(), too_long)
+  room = try spans.widest_clear(try corridor.span(), too_long + blocked)
   if room.width() >= width { room } else { none }
+}
+
+// The heights at which a line across the corridor would enter the box.
+fn where_overlapping(corridor: Corridor, avoided: Bounds) -> List<Span> {
+  box = if corridor.direction is :vertical { avoided.transposed() } else { avoided }
+  y_axis = Line.through((0, 0), (0, 1))
+  corridor.sections.filter_map(section => {
+    ends_past_left = try where_apart(section, y_axis, section.right.line, box.left)
+    starts_before_right = try where_apart(section, section.left.line, y_axis, -box.right)
+    low = max(box.bottom, max(ends_past_left.low, starts_before_right.low))
+    high = min(box.top, min(ends_past_left.high, starts_before_right.high))
+    if low < high { Span { low, high } } else { none }
+  })
 }
 
 // The heights in a section at which one rising line is more than `distance` to the right of

@@ -29,6 +29,8 @@ pub data Job {
   opening_names: List<Text>,  // They're indexed by the `shape` of an edge of `open`.
 }
 
+pub fn Job.is_large(self, island: Island) -> Bool { island.area.is_at_least(@large_island_area) }
+
 pub fn Job.opening_around(self, island: Island) -> Str {
   @opening_names[island.opening else panic("every edge of a job's openings has a shape")]
 }

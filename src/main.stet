@@ -37,5 +37,5 @@ fn main() -> u8 {
   }
 
   for warning in report.warnings(given, planned) { warn(warning) }
-  if planned.unsupported().is_empty() { 0 } else { exit_unsupported }
+  if planned.statuses().has(:unsupported) { exit_unsupported } else { 0 }
 }

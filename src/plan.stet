@@ -1,20 +1,24 @@
 // Turns a job into bridges and revised outlines.
+import ./bounds { Bounds }
 import ./bridge { Bridge }
 import ./corridor { Corridor, Direction }
 import ./fraction { Fraction }
 import ./job { Job }
 import ./region { Region }
-import ./stencil { Stencil }
-import ./support { Support }
+import ./stencil { Island, Stencil }
+import ./support { Link, Support, Tie }
 
 // A bridge, and the island that it was placed to hold.
-pub data Placed { bridge: Bridge, island: Size }
+pub data Placed { bridge: Bridge, island: Size, is_second: Bool = false }
+
+pub type Status = supported | no_second_bridge | unsupported
 
 pub data Areas { before: Fraction, after: Fraction, lost: Fraction }
 
 pub data Plan {
-  stencil: Stencil,
-  supports: List<Support>,  // There's one for each piece.
+  islands: List<Island>,
+  supports: List<Support>,   // There's one for each piece.
+  lacking_second: Set<Int>,  // These are the large islands that hang by one bridge.
   bridges: List<Placed>,
   revised: Region,
   areas: Areas,
@@ -26,20 +30,22 @@ type Candidate { corridor: Corridor, bridge: Bridge }
 pub fn Plan.new(job: Job) -> Plan {
   stencil = Stencil(job.open)
   candidates = find_candidates(job, stencil)
-  links = candidates.map(candidate => candidate.bridge.pieces)
-  supports = support.connect(stencil.islands.size + 1, links)
-  var bridges = List<Placed>()
-  for island, held in supports {
-    if held is :tied(tie) {
-      bridges.push(Placed { bridge: candidates[tie.link].bridge, island })
-    }
-  }
-
+  supports = support.connect(stencil.islands.size + 1, links_of(candidates))
+  (seconds, lacking_second) = second_bridges(job, stencil, candidates, supports)
+  bridges = first_bridges(candidates, supports) + seconds
   (revised, areas) = revise(job, bridges)
-  Plan { stencil, supports, bridges, revised, areas }
+  Plan { islands: stencil.islands, supports, lacking_second, bridges, revised, areas }
 }
 
-// Shortest first. Of two that are as short, the one with more room is further from any corner.
+pub fn Plan.status(self, piece: Int) -> Status {
+  if @supports[piece] is :unsupported { return :unsupported }
+  if @lacking_second.has(piece) { :no_second_bridge } else { :supported }
+}
+
+// There's one for each island.
+pub fn Plan.statuses(self) -> List<Status> { List.filled_by(@islands.size, i => @status(i + 1)) }
+
+// The best come first.
 fn find_candidates(job: Job, stencil: Stencil) -> List<Candidate> {
   var candidates = List<Candidate>()
   for direction in Direction.all {
@@ -49,7 +55,70 @@ fn find_candidates(job: Job, stencil: Stencil) -> List<Candidate> {
     }
   }
 
-  candidates.sorted_by(candidate => (candidate.bridge.length, -candidate.bridge.room))
+  candidates.sorted_by(candidate => candidate.bridge.rank())
+}
+
+fn links_of(candidates: [Candidate]) -> List<Link> {
+  candidates.map(candidate => candidate.bridge.pieces)
+}
+
+fn first_bridges(candidates: [Candidate], supports: [Support]) -> List<Placed> {
+  var bridges = List<Placed>()
+  for island, held in supports {
+    if held is :tied(tie) {
+      bridges.push(Placed { bridge: candidates[tie.link].bridge, island })
+    }
+  }
+
+  bridges
+}
+
+// Gives each large island a route to the frame that doesn't use its first bridge. Returns the new
+// bridges, and the large islands that are left without one.
+fn second_bridges(
+  job: Job,
+  stencil: Stencil,
+  candidates: [Candidate],
+  supports: [Support],
+) -> (List<Placed>, Set<Int>) {
+  var large = List<(Size, Tie)>()
+  for island, held in supports {
+    if held is :tied(tie) and job.is_large(stencil.island(island)) { large.push((island, tie)) }
+  }
+
+  links = links_of(candidates)
+  links_at = support.links_by_piece(supports.size, links)
+  var bridges = List<Placed>(), lacking = Set<Int>.of(large.map(((island, _)) => island))
+
+  // The furthest islands go first, since one's second bridge may also serve those it hangs from.
+  for (island, tie) in large.sorted_by(((_, each)) => -each.depth) {
+    if not lacking.has(island) { continue }
+    choices = links_at[island]
+      .filter(link => support.loop_closed_by(supports, links[link]).has(island))
+      .map(link => candidates[link].corridor)
+    first = candidates[tie.link].bridge
+    second = second_bridge(job, stencil.island(island), first, choices) else continue
+    for piece in support.loop_closed_by(supports, second.pieces) { lacking.swap_remove(piece) }
+    bridges.push(Placed { bridge: second, island, is_second: true })
+  }
+
+  (bridges, lacking)
+}
+
+// A second bridge next to the first would leave the island free to twist. So this keeps them apart
+// by half the island's width or height if it can, or else by a quarter, and so on down to one unit.
+fn second_bridge(job: Job, island: Island, first: Bridge, choices: [Corridor]) -> Bridge? {
+  var x = island.bounds.right - island.bounds.left, y = island.bounds.top - island.bounds.bottom
+  loop {
+    x = x.ceil_div(2)
+    y = y.ceil_div(2)
+    avoided = Bounds.around(first.outline).grown(x, y)
+    found = choices.filter_map(
+      across => bridge.shortest(across, job.bridge_width, job.max_bridge_length, avoided)
+    )
+    if found.min_by(second => second.rank()) is some(best) { return best }
+    if x == 1 and y == 1 { return none }
+  }
 }
 
 // Takes the bridges out of the openings. A spoiled sheet costs more than a crash, so this measures
@@ -67,20 +136,4 @@ fn revise(job: Job, bridges: [Placed]) -> (Region, Areas) {
   }
 
   (revised, areas)
-}
-
-pub fn Placed.other_piece(self) -> Size {
-  (first, second) = @bridge.pieces
-  if first == @island { second } else { first }
-}
-
-pub fn Plan.unsupported(self) -> List<Int> {
-  claim every piece, held in @supports { result.has(piece) == (held is :unsupported) }
-
-  var pieces = List<Int>()
-  for piece, held in @supports {
-    if held is :unsupported { pieces.push(piece) }
-  }
-
-  pieces
 }

@@ -13,7 +13,9 @@ fn job_for(open: Region, details: [Region] = []) -> Job {
 
 // Lists each bridge's island, its other piece and its length.
 fn ties(plan: Plan) -> List<(Int, Int, Int)> {
-  plan.bridges.map(placed => (placed.island, placed.other_piece(), placed.bridge.length))
+  plan.bridges.map(
+    placed => (placed.island, placed.bridge.other_end(placed.island), placed.bridge.length)
+  )
 }
 
 fn letter_o() -> Region { box(0, 0, 20, 30).without(box(3, 6, 15, 24)) }
@@ -28,7 +30,7 @@ test "an island is tied across its narrowest gap" {
 test "a detail sends the bridge elsewhere, or leaves the island unsupported" {
   expect ties(Plan(job_for(letter_o(), [box(1, 0, 2, 30)]))) == [(1, 0, 5)]
   plan = Plan(job_for(letter_o(), [box(0, 0, 20, 30)]))
-  expect plan.unsupported() == [1] and plan.areas.lost == Fraction(0)
+  expect plan.statuses() == [Status.unsupported] and plan.areas.lost == Fraction(0)
 }
 
 test "an island may hang from another" {
@@ -38,5 +40,35 @@ test "an island may hang from another" {
 
 test "a stencil with no openings needs nothing" {
   plan = Plan(job_for(Region.union([])))
-  expect plan.bridges.is_empty() and plan.unsupported().is_empty() and plan.revised.is_empty()
+  expect plan.bridges.is_empty() and plan.statuses().is_empty() and plan.revised.is_empty()
+}
+
+fn plan_with_large(area: Int, open: Region, details: [Region] = []) -> Plan {
+  Plan(Job { ..job_for(open, details), large_island_area: area })
+}
+
+test "an island of at least the large area gets a second bridge, on its far side" {
+  expect ties(plan_with_large(216, letter_o())) == [(1, 0, 3), (1, 0, 5)]
+  expect ties(plan_with_large(217, letter_o())) == [(1, 0, 3)]
+}
+
+test "two bridges share a side if they must, but don't touch" {
+  plan = plan_with_large(1, letter_o(), [box(0, 0, 20, 30).without(box(0, 6, 3, 14))])
+  expect plan.bridges.map(placed => placed.bridge.band.low) == [9, 6]
+
+  cramped = plan_with_large(1, letter_o(), [box(0, 0, 20, 30).without(box(0, 6, 3, 10))])
+  expect cramped.bridges.size == 1 and cramped.statuses() == [Status.no_second_bridge]
+}
+
+test "an island inside a large one is no second support for it" {
+  inner_ring = box(6, 18, 12, 23).without(box(7, 19, 11, 22))
+  plan = plan_with_large(100, Region.union([letter_o(), inner_ring]))
+  expect ties(plan) == [(1, 0, 3), (2, 1, 1), (1, 0, 5)]
+}
+
+test "one second bridge serves a whole chain of large islands" {
+  open = box(0, 0, 26, 50).without(Region.union([box(1, 20, 10, 30), box(12, 20, 23, 30)]))
+  plan = plan_with_large(1, open)
+  expect ties(plan) == [(1, 0, 1), (2, 1, 2), (2, 0, 3)]
+  expect plan.statuses() == [Status.supported, :supported]
 }

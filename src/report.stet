@@ -4,12 +4,12 @@ import ./bounds { Bounds }
 import ./fraction { Fraction }
 import ./geometry { Vertex }
 import ./job { Job }
-import ./plan { Placed, Plan }
+import ./plan { Placed, Plan, Status }
 import ./stencil { frame }
 
 pub fn write(job: Job, plan: Plan) -> Text {
   outlines = plan.revised.rings.map(ring => ring.map(edge => point(edge.from)).join(" "))
-  islands = List.filled_by(plan.stencil.islands.size, i => island_line(job, plan, i + 1))
+  islands = List.filled_by(plan.islands.size, i => island_line(job, plan, i))
   areas = [
     "before: {area(plan.areas.before)}",
     "after: {area(plan.areas.after)}",
@@ -26,7 +26,12 @@ pub fn write(job: Job, plan: Plan) -> Text {
 
 // A line for each island that needs the sign maker's attention.
 pub fn warnings(job: Job, plan: Plan) -> List<Text> {
-  plan.unsupported().map(piece => island_line(job, plan, piece))
+  var lines = List<Text>()
+  for i, status in plan.statuses() {
+    if status is not :supported { lines.push(island_line(job, plan, i)) }
+  }
+
+  lines
 }
 
 fn section(title: Str, lines: [Text]) -> Text {
@@ -34,20 +39,28 @@ fn section(title: Str, lines: [Text]) -> Text {
   "{title}\n  {body}\n"
 }
 
-fn island_line(job: Job, plan: Plan, piece: Int) -> Text {
-  island = plan.stencil.island(piece)
+fn island_line(job: Job, plan: Plan, index: Int) -> Text {
+  island = plan.islands[index]
   opening = printf.replace_control_chars(job.opening_around(island))
-  status = if plan.supports[piece] is :unsupported { "UNSUPPORTED" } else { "supported" }
-  "island {piece} in {opening} at {point(island.lowest_corner)}, area {area(island.area)}: {status}"
+  status = describe(plan.status(index + 1))
+  corner = point(island.lowest_corner)
+  "island {index + 1} in {opening} at {corner}, area {area(island.area)}: {status}"
+}
+
+table describe(status: Status) -> Str {
+  :supported        => "supported"
+  :no_second_bridge => "supported, but a second bridge doesn't fit"
+  :unsupported      => "UNSUPPORTED"
 }
 
 fn bridge_line(placed: Placed) -> Text {
   bridge = placed.bridge
-  other = placed.other_piece()
+  other = bridge.other_end(placed.island)
   anchor: Text = if other == frame { "the frame" } else { "island {other}" }
   box = Bounds.around(bridge.outline)
-  place = "x {box.left} to {box.right}, y {box.bottom} to {box.top}"
-  "island {placed.island} to {anchor}: {bridge.direction.name}, length {bridge.length}, {place}"
+  size = "length {bridge.length}, x {box.left} to {box.right}, y {box.bottom} to {box.top}"
+  role = if placed.is_second { " (second bridge)" } else { "" }
+  "island {placed.island} to {anchor}{role}: {bridge.direction.name}, {size}"
 }
 
 fn point(vertex: Vertex) -> Text {

@@ -96,3 +96,19 @@ pub fn links_by_piece(piece_count: Size, links: [Link]) -> List<List<Size>> {
 
   found
 }
+
+// The islands whose ties would form a loop with a new link between two held pieces. Each of them
+// would then stay in if its own tie tore.
+pub fn loop_closed_by(supports: [Support], link: Link) -> List<Size> {
+  var islands = List<Size>(), deeper = link.0, other = link.1
+  while deeper != other {
+    if held_depth(supports[deeper]) < held_depth(supports[other]) { swap(edit deeper, edit other) }
+    :tied(tie) = supports[deeper] else panic("only the frame is held with no tie")
+    islands.push(deeper)
+    deeper = tie.parent
+  }
+
+  islands
+}
+
+fn held_depth(support: Support) -> Int { support.depth() else panic("the piece is held") }
