@@ -1,0 +1,180 @@
+// Compares the planner with a slow model, on stencils that are drawn on a small grid of squares.
+import random
+import ./bounds { Bounds }
+import ./fraction { Fraction }
+import ./geometry { Edge }
+import ./job { Job }
+import ./plan { Plan }
+import ./region { Region }
+import ./shapes { box }
+
+const side = 14
+
+type Square = (Int, Int)
+type Join { a: Int, b: Int, length: Int, squares: Set<Square> }
+
+fn squares_in(place: Bounds) -> List<Square> {
+  var squares = List<Square>()
+  for y in place.bottom..place.top {
+    for x in place.left..place.right { squares.push((x, y)) }
+  }
+
+  squares
+}
+
+// The squares around the grid's rim are never drawn on, so they're part of the frame.
+fn random_patch(edit rng: random.Rng, max_size: Int) -> Set<Square> {
+  (width, height) = (1 + rng.below(max_size), 1 + rng.below(max_size))
+  (left, bottom) = (1 + rng.below(side - 1 - width), 1 + rng.below(side - 1 - height))
+  Set.of(squares_in(Bounds { left, bottom, right: left + width, top: bottom + height }))
+}
+
+fn region_of(squares: Set<Square>) -> Region {
+  Region.union(squares.map(((x, y)) => box(x, y, x + 1, y + 1)))
+}
+
+// Floods each piece of material with its number, starting from the bottom left.
+fn number_pieces(open: Set<Square>) -> Map<Square, Int> {
+  var pieces = Map<Square, Int>(), count = 0
+  for start in squares_in(Bounds { left: 0, bottom: 0, right: side, top: side }) {
+    if open.has(start) or pieces.has(start) { continue }
+    var waiting: List<Square> = [start]
+    while waiting.pop() is some((x, y)) {
+      if not (0 <= x < side and 0 <= y < side) or open.has((x, y)) or pieces.has((x, y)) {
+        continue
+      }
+
+      pieces[(x, y)] = count
+      waiting.extend([(x - 1, y), (x + 1, y), (x, y - 1), (x, y + 1)])
+    }
+
+    count += 1
+  }
+
+  pieces
+}
+
+// The grid as bridges of one direction see it: rows run along them.
+type View { is_vertical: Bool, pieces: Map<Square, Int>, free: Set<Square> }
+type Run { row: Int, from: Int, to: Int }
+
+fn View.squares(self, row: Int, from: Int, to: Int) -> List<Square> {
+  List.filled_by(max(to - from, 0), i => if @is_vertical {
+    (row, from + i)
+  } else {
+    (from + i, row)
+  })
+}
+
+// A join of width 1, if the run is free and has material at both ends.
+fn View.join(self, run: Run) -> Join? {
+  with_ends = @squares(run.row, run.from - 1, run.to + 1)
+  a = try @pieces.get(try with_ends.first())
+  b = try @pieces.get(try with_ends.last())
+  squares = Set.of(@squares(run.row, run.from, run.to))
+  if @free.has_all(squares) { Join { a, b, length: run.to - run.from, squares } } else { none }
+}
+
+// Wherever one run sticks out past its neighbor, it has to lie against material.
+fn View.is_backed(self, run: Run, neighbor: Run) -> Bool {
+  beside =
+    @squares(neighbor.row, run.from, neighbor.from) + @squares(neighbor.row, neighbor.to, run.to)
+  run.from <= neighbor.to and beside.all(square => @pieces.has(square))
+}
+
+// Every join that's a stack of `width` runs, starting with this one.
+fn View.stacks(self, run: Run, width: Int, runs: [Run]) -> List<Join> {
+  join = @join(run) else return []
+  if width == 1 { return [join] }
+  runs
+    .filter(next => next.row == run.row + 1 and @is_backed(run, next) and @is_backed(next, run))
+    .flat_map(next => @stacks(next, width - 1, runs))
+    .filter(rest => rest.a == join.a and rest.b == join.b)
+    .map(rest => Join {
+      ..join,
+      length: max(join.length, rest.length),
+      squares: join.squares.union(rest.squares),
+    })
+}
+
+// Tries a bridge of every length in every place.
+fn View.possible_joins(self, job: Job) -> List<Join> {
+  var runs = List<Run>()
+  for (x, y) in @free {
+    (row, from) = if @is_vertical { (x, y) } else { (y, x) }
+    for length in 1..=job.max_bridge_length { runs.push(Run { row, from, to: from + length }) }
+  }
+
+  runs.retain(run => @join(run) is not none)
+  runs.flat_map(run => @stacks(run, job.bridge_width, runs))
+}
+
+// A square is inside an outline if an odd number of its edges pass to the square's right.
+fn squares_inside(outline: [Edge]) -> Set<Square> {
+  Set.of(squares_in(Bounds.around(outline)).filter(((x, y)) => {
+    outline.count(edge => edge.from.x > x and (edge.from.y > y) != (edge.to.y > y)) % 2 == 1
+  }))
+}
+
+// The pieces that joins can tie to the frame, and the least total length that does it.
+fn reach(joins: [Join]) -> (Set<Int>, Int) {
+  var held = Set.of([0]), total = 0
+  while joins.filter(join => held.has(join.a) != held.has(join.b)).min_by(join => join.length)
+      is some(next) {
+    held.extend([next.a, next.b])
+    total += next.length
+  }
+
+  (held, total)
+}
+
+test "a plan agrees with a search of every square" (seed: u64) {
+  var rng = random.new(seed), open = Set<Square>(), protected = Set<Square>()
+  for _ in 0..10 { open.add_all(random_patch(edit rng, side - 2)) }
+  for _ in 0..rng.below(12) { open = open.difference(random_patch(edit rng, 4)) }
+  for _ in 0..rng.below(6) { open.add_all(random_patch(edit rng, 2)) }
+  for _ in 0..rng.below(6) { protected.add_all(random_patch(edit rng, 5)) }
+  job = Job {
+    bridge_width: 1 + rng.below(3),
+    max_bridge_length: 1 + rng.below(8),
+    large_island_area: rng.below(10),
+    open: region_of(open),
+    protected: region_of(protected),
+    opening_names: [],
+  }
+
+  plan = Plan(job)
+  placed = plan.bridges.map(each => {
+    (a, b) = each.bridge.pieces
+    Join { a, b, length: each.bridge.length, squares: squares_inside(each.bridge.outline) }
+  })
+
+  pieces = number_pieces(open)
+  free = open.difference(protected)
+  possible =
+    [false, true].flat_map(is_vertical => View { is_vertical, pieces, free }.possible_joins(job))
+  (reachable, least_length) = reach(possible)
+  expect placed.all(join => possible.has(join))
+  expect reach(placed).0 == reachable
+  expect plan.bridges.filter(each => not each.is_second).sum(each => each.bridge.length)
+    == least_length
+
+  expect plan.islands.size == pieces.values().max()
+  for piece in 1..=plan.islands.size {
+    area = pieces.values().count(each => each == piece)
+    expect plan.islands[piece - 1].area == Fraction(area)
+    expect (plan.status(piece) is :unsupported) == not reachable.has(piece)
+
+    first =
+      plan.bridges.find_where(each => each.island == piece and not each.is_second) else continue
+    survives_tear = reach(placed[..first] + placed[first + 1..]).0.has(piece)
+    is_large = area >= job.large_island_area
+    expect (plan.status(piece) is :no_second_bridge) == (is_large and not survives_tear)
+    expect is_large or not plan.bridges.any(each => each.island == piece and each.is_second)
+  }
+
+  added = Set.of(placed.flat_map(join => join.squares.keys()))
+  still_open = region_of(open.difference(added))
+  expect plan.areas.before == Fraction(open.size) and plan.areas.lost == Fraction(added.size)
+  expect plan.revised.without(still_open).is_empty() and still_open.without(plan.revised).is_empty()
+}
