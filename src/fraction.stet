@@ -31,7 +31,11 @@ pub fn Fraction.is_at_least(self, whole: Int) -> Bool {
   @numerator.compare(@denominator.mul_int(whole)) >= 0
 }
 
-pub fn Fraction.is_whole(self) -> Bool { @denominator.to_int() == 1 }
+fn Fraction.is_whole(self) -> Bool { @denominator.to_int() == 1 }
+
+pub fn Fraction.to_int(self) -> Int? {
+  if @is_whole() { @numerator.to_int() } else { none }
+}
 
 // As in "7" or "-7/3".
 pub fn Fraction.exact_text(self) -> Text {

@@ -1,7 +1,8 @@
 // The command: reads a job, plans its bridges and prints the result.
 import cli
 import io
-import ./job
+import ./exact
+import ./job { Job }
 import ./plan { Plan }
 import ./report
 
@@ -13,9 +14,21 @@ const exit_lost_output = 3
 
 // Finds the islands that would fall out of a stencil, and ties them back with bridges. JOB is a
 // JSON file, or standard input if it's left out. Exits with 1 if an island is unsupported.
-data Options { job: cli.FileOrDash? }
+data Options {
+  job: cli.FileOrDash?,
+  format: Format = :report,  // what to print
+}
 
-Options is cli.Cli { job as "JOB" }
+type Format = report | json
+
+Options is cli.Cli { job as "JOB", format as "-f --format" }
+
+fn render(format: Format, given: Job, planned: Plan) -> Text {
+  match format {
+    :report => report.write(given, planned)
+    :json => exact.write(given, planned)
+  }
+}
 
 fn complain(exit_code: u8, message: Str) -> u8 {
   warn(message)
@@ -32,7 +45,7 @@ fn main() -> u8 {
 
   given = job.parse(source) catch e { return complain(exit_bad_input, e.message) }
   planned = Plan(given)
-  io.with_stdout(add => add(report.write(given, planned))) catch e {
+  io.with_stdout(add => add(render(options.format, given, planned))) catch e {
     return complain(exit_lost_output, "the output is incomplete: {e}")
   }
 

@@ -35,6 +35,20 @@ test "reports on a job from a file or from standard input" with scenarios {
   })
 }
 
+test "JSON keeps fractions exact" with scenarios {
+  expected = [
+    `{"outlines":[[[0,0],[20,0],[20,30],[0,30],[0,8],["11/3",8],[9,24],[15,24],[15,6],[0,6]]],`,
+    `"islands":[{"number":1,"opening":"O","lowest_corner":[3,6],"area":162,"status":"supported"}],`,
+    `"bridges":[{"island":1,"to":0,"is_second":false,"direction":"horizontal","length":4,`,
+    `"outline":[[3,6],["11/3",8],[0,8],[0,6]]}],`,
+    `"open_area":{"before":438,"after":"1294/3","lost":"20/3"}}`,
+    "\n",
+  ].join("")
+  with_tool(() => {
+    expect run_command("o.json --format json") == CommandResult { stdout: expected }
+  })
+}
+
 test "an unsupported island is named on both streams, and in the exit code" with scenarios {
   with_tool(() => {
     result = run_command("", input: letter_o.replace(`width": 2`, `width": 19`))
