@@ -31,6 +31,9 @@ pub fn Bounds.of(vertex: Vertex) -> Bounds {
   }
 }
 
+pub fn Bounds.width(self) -> Int { @right - @left }
+pub fn Bounds.height(self) -> Int { @top - @bottom }
+
 pub fn Bounds.grown(self, x: Int, y: Int) -> Bounds {
   Bounds { left: @left - x, bottom: @bottom - y, right: @right + x, top: @top + y }
 }

@@ -54,7 +54,7 @@ fn island_entry(job: Job, plan: Plan, piece: Int) -> IslandEntry {
   IslandEntry {
     number: piece,
     opening: job.opening_around(island),
-    lowest_corner: corner(island.lowest_corner),
+    lowest_corner: corner(island.lowest_corner()),
     area: number(island.area),
     status: plan.status(piece),
   }

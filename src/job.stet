@@ -32,7 +32,7 @@ pub data Job {
 pub fn Job.is_large(self, island: Island) -> Bool { island.area.is_at_least(@large_island_area) }
 
 pub fn Job.opening_around(self, island: Island) -> Str {
-  @opening_names[island.opening else panic("every edge of a job's openings has a shape")]
+  @opening_names[island.outline[0].shape else panic("every edge of a job's openings has a shape")]
 }
 
 pub data InvalidJob { message: Text }

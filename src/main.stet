@@ -1,6 +1,7 @@
 // The command: reads a job, plans its bridges and prints the result.
 import cli
 import io
+import ./drawing
 import ./exact
 import ./job { Job }
 import ./plan { Plan }
@@ -19,7 +20,7 @@ data Options {
   format: Format = :report,  // what to print
 }
 
-type Format = report | json
+type Format = report | json | svg | preview
 
 Options is cli.Cli { job as "JOB", format as "-f --format" }
 
@@ -27,6 +28,8 @@ fn render(format: Format, given: Job, planned: Plan) -> Text {
   match format {
     :report => report.write(given, planned)
     :json => exact.write(given, planned)
+    :svg => drawing.cutting_file(given, planned)
+    :preview => drawing.preview(given, planned)
   }
 }
 

@@ -49,6 +49,37 @@ test "JSON keeps fractions exact" with scenarios {
   })
 }
 
+test "the cutting file has only the revised outlines, right way up" with scenarios {
+  expected = """
+    <svg xmlns='http://www.w3.org/2000/svg' viewBox='-3 -33 26 36'>
+    <g fill='none' stroke='black' stroke-width='0.036'>
+    <path d='M0,0 L20,0 L20,-30 L0,-30 L0,-8 L3.667,-8 L9,-24 L15,-24 L15,-6 L0,-6 Z'/>
+    </g>
+    </svg>
+
+    """
+  with_tool(() => {
+    expect run_command("o.json -f svg") == CommandResult { stdout: expected }
+  })
+}
+
+test "the preview marks bridges and unsupported islands" with scenarios {
+  with_tool(() => {
+    expect run_command("o.json -f preview").stdout
+      .contains("'#1d5fbf' opacity='1' d='M3,-6 L3.667,-8 L0,-8 L0,-6 Z'")
+    expect run_command("-f preview", input: letter_o.replace(`width": 2`, `width": 19`)).stdout
+      .contains("'#d62828' opacity='1' d='M3,-6 L9,-24 L15,-24 L15,-6 Z'")
+  })
+}
+
+test "every format takes a job with no openings" with scenarios {
+  format = each(Format.all)
+  with_tool(() => {
+    result = run_command("-f {format.name}", input: `{"bridge_width": 1, "openings": []}`)
+    expect result.exit_code == 0 and result.stderr == ""
+  })
+}
+
 test "an unsupported island is named on both streams, and in the exit code" with scenarios {
   with_tool(() => {
     result = run_command("", input: letter_o.replace(`width": 2`, `width": 19`))

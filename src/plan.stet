@@ -108,7 +108,8 @@ fn second_bridges(
 // A second bridge next to the first would leave the island free to twist. So this keeps them apart
 // by half the island's width or height if it can, or else by a quarter, and so on down to one unit.
 fn second_bridge(job: Job, island: Island, first: Bridge, choices: [Corridor]) -> Bridge? {
-  var x = island.bounds.right - island.bounds.left, y = island.bounds.top - island.bounds.bottom
+  extent = Bounds.around(island.outline)
+  var x = extent.width(), y = extent.height()
   loop {
     x = x.ceil_div(2)
     y = y.ceil_div(2)

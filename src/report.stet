@@ -43,7 +43,7 @@ fn island_line(job: Job, plan: Plan, index: Int) -> Text {
   island = plan.islands[index]
   opening = printf.replace_control_chars(job.opening_around(island))
   status = describe(plan.status(index + 1))
-  corner = point(island.lowest_corner)
+  corner = point(island.lowest_corner())
   "island {index + 1} in {opening} at {corner}, area {area(island.area)}: {status}"
 }
 

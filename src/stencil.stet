@@ -1,8 +1,7 @@
 // Finds the pieces of material that the openings leave.
-import ./bounds { Bounds }
 import ./fraction { Fraction }
 import ./geometry { Vertex }
-import ./region { Region }
+import ./region { Region, Ring }
 import ./sweep
 
 // Pieces of material are numbered. Piece 0 is the frame, and the islands count up from 1.
@@ -10,10 +9,10 @@ pub const frame = 0
 
 pub data Island {
   area: Fraction,  // This leaves out any openings inside it.
-  bounds: Bounds,
-  lowest_corner: Vertex,
-  opening: Int?,  // This is the drawn shape that borders it at that corner.
+  outline: Ring,   // This is its outer edge, which starts at its lowest corner.
 }
+
+pub fn Island.lowest_corner(self) -> Vertex { @outline[0].from }
 
 pub type Stencil {
   pub readonly open: Region,
@@ -31,12 +30,7 @@ pub fn Stencil.new(take open: Region) -> Stencil {
     // An island's outer ring comes before the rings of the openings inside it.
     area = region.enclosed_area(ring.map(edge => edge.reversed()))
     if piece > islands.size {
-      islands.push(Island {
-        area,
-        bounds: Bounds.around(ring),
-        lowest_corner: ring[0].from,
-        opening: ring[0].shape,
-      })
+      islands.push(Island { area, outline: ring })
     } else {
       islands[piece - 1].area = islands[piece - 1].area.plus(area)
     }

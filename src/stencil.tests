@@ -1,3 +1,4 @@
+import ./bounds { Bounds }
 import ./shapes { box, polygon }
 
 fn island_areas(openings: [Region]) -> List<Text> {
@@ -6,7 +7,7 @@ fn island_areas(openings: [Region]) -> List<Text> {
 
 test "the middle of an O is an island, and a C has none" {
   letter = Stencil(box(0, 0, 9, 9).without(box(2, 3, 7, 6)))
-  expect letter.islands.map(island => island.bounds)
+  expect letter.islands.map(island => Bounds.around(island.outline))
     == [Bounds { left: 2, bottom: 3, right: 7, top: 6 }]
   expect island_areas([box(0, 0, 9, 9).without(box(2, 3, 9, 6))]).is_empty()
 }
