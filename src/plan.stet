@@ -27,7 +27,21 @@ pub data Plan {
 // A corridor, and the best bridge across it.
 type Candidate { corridor: Corridor, bridge: Bridge }
 
+// The piece has a bridge to the frame, or to an island that's held and is one step nearer the
+// frame.
+spec fn is_bridged(bridges: [Placed], supports: [Support], piece: Int) -> Bool {
+  supports[piece] is :tied(tie)
+    and support.leads_to_frame(supports, tie)
+    and any placed in bridges { support.joins(placed.bridge.pieces, piece, tie.parent) }
+}
+
 pub fn Plan.new(job: Job) -> Plan {
+  // No island falls out unannounced.
+  claim result.supports.size == result.islands.size + 1
+  claim every piece in 1..result.supports.size {
+    result.status(piece) is :unsupported or is_bridged(result.bridges, result.supports, piece)
+  }
+
   stencil = Stencil(job.open)
   candidates = find_candidates(job, stencil)
   supports = support.connect(stencil.islands.size + 1, links_of(candidates))
@@ -62,9 +76,19 @@ fn links_of(candidates: [Candidate]) -> List<Link> {
   candidates.map(candidate => candidate.bridge.pieces)
 }
 
+spec fn is_built(held: Support, candidates: [Candidate], bridges: [Placed]) -> Bool {
+  :tied(tie) = held else return true
+  tie.link < candidates.size
+    and any placed in bridges { placed.bridge.pieces == candidates[tie.link].bridge.pieces }
+}
+
 fn first_bridges(candidates: [Candidate], supports: [Support]) -> List<Placed> {
+  claim every held in supports { is_built(held, candidates, result) }
+
   var bridges = List<Placed>()
   for island, held in supports {
+    invariant every done in supports[..island] { is_built(done, candidates, bridges) }
+
     if held is :tied(tie) {
       bridges.push(Placed { bridge: candidates[tie.link].bridge, island })
     }

@@ -10,25 +10,27 @@ pub type Support = fixed | tied(Tie) | unsupported
 
 spec fn is_held(supports: [Support], piece: Int) -> Bool { supports[piece] is not :unsupported }
 
-// Since the depth falls at each step, following ties from any piece ends at the frame.
 spec fn is_sound(supports: [Support], links: [Link], piece: Int) -> Bool {
   match supports[piece] {
     :fixed => piece == frame
     :unsupported => piece != frame
     :tied(tie) => piece != frame
       and tie.link < links.size
-      and tie.parent < supports.size
       and joins(links[tie.link], piece, tie.parent)
-      and tie.depth >= 1
-      and match supports[tie.parent] {
-        :fixed => tie.depth == 1
-        :tied(next) => tie.depth == next.depth + 1
-        :unsupported => false
-      }
+      and leads_to_frame(supports, tie)
   }
 }
 
-spec fn joins(link: Link, a: Int, b: Int) -> Bool {
+// Since the depth falls at each step, following such ties from any piece ends at the frame.
+pub spec fn leads_to_frame(supports: [Support], tie: Tie) -> Bool {
+  tie.parent < supports.size and tie.depth >= 1 and match supports[tie.parent] {
+    :fixed => tie.depth == 1
+    :tied(next) => tie.depth == next.depth + 1
+    :unsupported => false
+  }
+}
+
+pub spec fn joins(link: Link, a: Int, b: Int) -> Bool {
   (link.0 == a and link.1 == b) or (link.0 == b and link.1 == a)
 }
 
