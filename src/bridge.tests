@@ -1,4 +1,5 @@
 import ./fraction { Fraction }
+import ./geometry { Point }
 import ./region { Region }
 import ./shapes { box, polygon }
 import ./stencil { Stencil }
@@ -39,4 +40,30 @@ test "a bridge can be as wide as its island and as long as the limit, but no mor
   expect shortest(beside, 4, 10) is not none
   expect shortest(beside, 5, 10) is none
   expect shortest(beside, 4, 9) is none
+}
+
+type Inset = Int where 1 <= it <= 30
+type Rise = Int where 1 <= it <= 12
+
+test "no band along a zigzag wall is shorter" (insets: [Inset; 4], rise: Rise, width: Rise) {
+  wall = List<Point>.filled_by(4, i => (insets[i], 1 + i * rise))
+  top = 1 + 3 * rise
+  found = shortest(corridor_to(polygon(wall + [(35, top), (35, 1)])), width, 99)
+
+  // The gap at each whole height from 1 up, rounded up.
+  gaps = List.filled_by(top, y => {
+    (i, past) = (y / rise, y % rise)
+    if past == 0 {
+      insets[i]
+    } else {
+      (insets[i] * (rise - past) + insets[i + 1] * past).ceil_div(rise)
+    }
+  })
+
+  lengths = List.filled_by(
+    max(top - width, 0),
+    y => gaps[y..y + width + 1].max() else panic("it has items"),
+  )
+  expect found?.length == lengths.min()
+  if found is some(bridge) { expect lengths[bridge.band.low - 1] == bridge.length }
 }

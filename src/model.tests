@@ -170,7 +170,13 @@ test "a plan agrees with a search of every square" (seed: u64) {
     survives_tear = reach(placed[..first] + placed[first + 1..]).0.has(piece)
     is_large = area >= job.large_island_area
     expect (plan.status(piece) is :no_second_bridge) == (is_large and not survives_tear)
-    expect is_large or not plan.bridges.any(each => each.island == piece and each.is_second)
+
+    second = plan.bridges.find_where(each => each.island == piece and each.is_second) else continue
+    expect is_large and survives_tear
+    for (x, y) in placed[first].squares {
+      around = squares_in(Bounds { left: x - 1, bottom: y - 1, right: x + 2, top: y + 2 })
+      expect not around.any(square => placed[second].squares.has(square))
+    }
   }
 
   added = Set.of(placed.flat_map(join => join.squares.keys()))

@@ -6,6 +6,7 @@ matters is the same throughout a trapezoid, so testing each one's middle is exac
 """
 import itertools
 import json
+import math
 import os
 import random
 import subprocess
@@ -115,12 +116,16 @@ def check(job, plan, direction):
             continue
         heights = [y for _, y in read(bridge["outline"])]
         assert max(heights) - min(heights) == job["bridge_width"], "wrong width"
+        length = 0
         for slab in slabs:
             if min(heights) < slab[0].middle[1] < max(heights):
                 run = [i for i, cell in enumerate(slab) if cell in covered]
                 assert run == list(range(run[0], run[-1] + 1)), "a bridge is broken"
                 ends = {areas[pieces[slab[i]]] for i in (run[0] - 1, run[-1] + 1)}
                 assert ends == {reported[bridge["island"]], reported[bridge["to"]]}, "wrong ends"
+                first, last = slab[run[0]], slab[run[-1]]
+                length = max(length, last.top[1] - first.top[0], last.bottom[1] - first.bottom[0])
+        assert bridge["length"] == math.ceil(length), "wrong length"
 
     outlines, still_open = [read(ring) for ring in plan["outlines"]], opened - added
     for cell in cells:
