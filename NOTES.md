@@ -4,6 +4,7 @@
 - **May a bridge run along the edge of a protected detail?** The spec says both "untouched" and "never covers". Here a bridge may share a border with a detail, but no area. Draw the detail larger to get a clearance.
 - **How large is a "large" island?** The job can say. If it doesn't, it's the area of a square ten bridge widths across.
 - **Where is the frame?** The spec gives no sheet size, so the frame is all the material around the openings, without end.
+- **How large may a coordinate be?** The spec gives no limit. Here it's ±10,000,000, so that exact crossings fit in 128 bits.
 
 ## Rules that must always hold
 1. Nothing falls out unannounced: every island is tied to the frame, or is named as unsupported.
@@ -12,3 +13,17 @@
 4. A bridge never covers any of a protected detail.
 5. The old and new open areas differ by exactly the material added.
 6. A second bridge is a real second support: the island stays in if its first bridge tears.
+
+## Other rules
+- Material that's held only by a corner is an island.
+- A polygon that crosses itself covers all that it winds around. One with no area is refused, and so is a hole that sticks out of its outline.
+- Islands are numbered by their lowest corners, from bottom to top and then from left to right. An island's area leaves out the openings in it.
+- A bridge's sides are at whole numbers. Its length is the longest line along it, rounded up.
+- Each end of a bridge lies on one unbroken stretch of edge, which may slant, bend or step, but not double back. The material behind it may be of any thickness.
+- Of bridges that are equally short, the one in the middle of the widest room is chosen.
+- An island may hang from other islands. Islands that can't reach the frame get no bridges, even to each other.
+- An island that only lies against the side of another's bridge is still named as unsupported.
+- A horizontal and a vertical bridge may cross, and the area that they share counts once.
+- A second bridge never leads to an island that hangs from the one it's for. It's left out if another island's second bridge already gives that support.
+- A second bridge keeps half the island's width or height from the first if it can, or else a quarter, and so on down to one unit. The first isn't moved to make room.
+- A large island with no room for a second bridge gets a warning, and the exit code stays 0.
