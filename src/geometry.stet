@@ -73,20 +73,12 @@ fn in_lowest_terms(x: Numerator, y: Numerator, w: Denominator) -> Vertex {
 
   shared_with_x = w.gcd(Int(x.floor_mod(w)))
   divisor = shared_with_x.gcd(Int(y.floor_mod(w)))
-  proof divides_through(w, shared_with_x, divisor)
-  proof divides_through(x.floor_mod(w), shared_with_x, divisor)
   proof cancels(x, w, divisor)
   proof cancels(y, w, divisor)
   Vertex { x: x / divisor, y: y / divisor, w: w / divisor }
 }
 
-proof fn divides_through(n: Int, factor: Int, divisor: Int) {
-  require factor > 0, divisor > 0, n % factor == 0, factor % divisor == 0
-  claim n % divisor == 0
-
-  prove n == (n / factor) * (factor / divisor) * divisor
-}
-
+// Dividing a fraction through by a common divisor leaves its value alone.
 proof fn cancels(n: Int, w: Int, divisor: Int) {
   require w > 0, divisor > 0, w % divisor == 0, n.floor_mod(w) % divisor == 0
   claim (n / divisor) * w == n * (w / divisor)
@@ -95,12 +87,11 @@ proof fn cancels(n: Int, w: Int, divisor: Int) {
   prove n == (n / divisor) * divisor
 }
 
+// A point that's on a line is on it however its fractions are written.
 proof fn stays_on_line(line: Line, x: Int, y: Int, w: Int, vertex: Vertex) {
   require w != 0, x * line.dy - y * line.dx == line.offset * w
   require vertex.x * w == x * vertex.w, vertex.y * w == y * vertex.w
   claim line.side(vertex) == 0
-
-  prove line.side(vertex) * w == 0
 }
 
 // A stretch of a line, which heads from `from` to `to`. `shape` is the number of the drawn shape

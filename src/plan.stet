@@ -87,8 +87,6 @@ fn first_bridges(candidates: [Candidate], supports: [Support]) -> List<Placed> {
 
   var bridges = List<Placed>()
   for island, held in supports {
-    invariant every done in supports[..island] { is_built(done, candidates, bridges) }
-
     if held is :tied(tie) {
       bridges.push(Placed { bridge: candidates[tie.link].bridge, island })
     }

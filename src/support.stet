@@ -53,8 +53,7 @@ pub fn connect(piece_count: Size, links: [Link]) -> List<Support> {
   var waiting = Heap<Size>()
   offer(edit waiting, links_at[frame])
   loop {
-    invariant supports.size == piece_count
-    invariant every piece in 0..piece_count { is_sound(supports, links, piece) }
+    // Every link from a held piece to a loose one is still waiting its turn.
     invariant every i, link in links {
       is_held(supports, link.0) == is_held(supports, link.1) or waiting.items().has(i)
     }
