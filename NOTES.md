@@ -19,7 +19,7 @@
 - A polygon that crosses itself covers all that it winds around. One with no area is refused, and so is a hole that sticks out of its outline.
 - Islands are numbered by their lowest corners, from bottom to top and then from left to right. An island's area leaves out the openings in it.
 - A bridge's sides are at whole numbers. Its length is the longest line along it, rounded up.
-- Each end of a bridge lies on one unbroken stretch of edge, which may slant, bend or step, but not double back. The material behind it may be of any thickness.
+- Each end of a bridge lies on one unbroken stretch of edge, which may slant, bend or step, but not double back. The material behind it may be of any thickness, but another opening mustn't touch it.
 - Of bridges that are equally short, the one in the middle of the widest room is chosen.
 - An island may hang from other islands. Islands that can't reach the frame get no bridges, even to each other.
 - An island that only lies against the side of another's bridge is still named as unsupported.

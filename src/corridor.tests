@@ -32,3 +32,9 @@ test "a corridor goes on around a corner, even where its walls touch" {
   open = box(0, 0, 8, 8).without(polygon([(4, 0), (8, 4), (4, 8), (0, 4)]))
   expect found(open, [], each(Direction.all)) == ["0-1 from 0 to 8", "1-0 from 0 to 8"]
 }
+
+test "an opening that touches a wall from behind breaks it" {
+  open = Region.union([letter_o(), polygon([(0, 15), (-5, 20), (-5, 10)])])
+  expect found(open, [], :horizontal)
+    == ["0-1 from 15 to 26", "0-1 from 4 to 15", "1-0 from 4 to 26"]
+}

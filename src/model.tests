@@ -75,10 +75,11 @@ fn View.join(self, run: Run) -> Join? {
   if @free.has_all(squares) { Join { a, b, length: run.to - run.from, squares } } else { none }
 }
 
-// Wherever one run sticks out past its neighbor, it has to lie against material.
+// Wherever one run sticks out past its neighbor, it has to lie against material. So does the square
+// at its end, or the wall would be split at that corner.
 fn View.is_backed(self, run: Run, neighbor: Run) -> Bool {
-  beside =
-    @squares(neighbor.row, run.from, neighbor.from) + @squares(neighbor.row, neighbor.to, run.to)
+  beside = @squares(neighbor.row, run.from - 1, neighbor.from)
+    + @squares(neighbor.row, neighbor.to, run.to + 1)
   run.from <= neighbor.to and beside.all(square => @pieces.has(square))
 }
 
@@ -128,7 +129,13 @@ fn reach(joins: [Join]) -> (Set<Int>, Int) {
   (held, total)
 }
 
-test "a plan agrees with a search of every square" (seed: u64) {
+test "a plan agrees with a search of every square" (seed: u64) { compare_with_model(seed) }
+
+test "they agree where another opening splits a wall at a corner" {
+  compare_with_model(15483932293388579965)
+}
+
+fn compare_with_model(seed: u64) {
   var rng = random.new(seed), open = Set<Square>(), protected = Set<Square>()
   for _ in 0..10 { open.add_all(random_patch(edit rng, side - 2)) }
   for _ in 0..rng.below(12) { open = open.difference(random_patch(edit rng, 4)) }
