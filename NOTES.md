@@ -25,5 +25,5 @@
 - An island that only lies against the side of another's bridge is still named as unsupported.
 - A horizontal and a vertical bridge may cross, and the area that they share counts once.
 - A second bridge never leads to an island that hangs from the one it's for. It's left out if another island's second bridge already gives that support.
-- A second bridge keeps half the island's width or height from the first if it can, or else a quarter, and so on down to one unit. The first isn't moved to make room.
+- A second bridge keeps half the island's width or height from the box around the first if it can, or else a quarter, and so on down to one unit. Failing that, it keeps one unit, along x or y, from the first bridge itself. The first isn't moved to make room.
 - A large island with no room for a second bridge gets a warning, and the exit code stays 0.

@@ -22,17 +22,16 @@ pub fn Bridge.other_end(self, piece: Size) -> Size {
   if @pieces.0 == piece { @pieces.1 } else { @pieces.0 }
 }
 
-// Of the shortest bridges that stay out of `avoided`, returns the one in the middle of the most
+// Of the shortest bridges that stay out of `blocked`, returns the one in the middle of the most
 // room.
 pub fn shortest(
   corridor: Corridor,
   width: Length,
   max_length: Length,
-  avoided: Bounds? = none,
+  blocked: [Span] = [],
 ) -> Bridge? {
   claim if result is some(bridge) { bridge.band.width() == width and bridge.length <= max_length }
 
-  blocked: List<Span> = if avoided is some(box) { where_overlapping(corridor, box) } else { [] }
   var room = try find_room(corridor, width, max_length, blocked)
   var length = max_length, too_short = 0
   while length - too_short > 1 {
@@ -65,7 +64,7 @@ fn find_room(corridor: Corridor, width: Length, length: Int, blocked: [Span]) ->
 }
 
 // The heights at which a line across the corridor would enter the box.
-fn where_overlapping(corridor: Corridor, avoided: Bounds) -> List<Span> {
+pub fn where_overlapping(corridor: Corridor, avoided: Bounds) -> List<Span> {
   box = if corridor.direction is :vertical { avoided.transposed() } else { avoided }
   y_axis = Line.through((0, 0), (0, 1))
   corridor.sections.filter_map(section => {

@@ -31,6 +31,23 @@ pub fn Fraction.is_at_least(self, whole: Int) -> Bool {
   @numerator.compare(@denominator.mul_int(whole)) >= 0
 }
 
+pub fn Fraction.is_below(self, other: Fraction) -> Bool {
+  @numerator.mul(other.denominator).compare(other.numerator.mul(@denominator)) < 0
+}
+
+pub fn Fraction.min(self, other: Fraction) -> Fraction {
+  if @is_below(other) { self } else { other }
+}
+
+pub fn Fraction.max(self, other: Fraction) -> Fraction {
+  if @is_below(other) { other } else { self }
+}
+
+pub fn Fraction.rounded(self, rounding: Round) -> Int {
+  whole = @numerator.div_rounded(@denominator, rounding) else panic("a denominator is never zero")
+  whole.to_int() else panic("the fraction is too large for an Int")
+}
+
 fn Fraction.is_whole(self) -> Bool { @denominator.to_int() == 1 }
 
 pub fn Fraction.to_int(self) -> Int? {

@@ -4,7 +4,7 @@ import ./bounds { Bounds }
 import ./fraction { Fraction }
 import ./geometry { Edge }
 import ./job { Job }
-import ./plan { Plan }
+import ./plan { Placed, Plan }
 import ./region { Region }
 import ./shapes { box }
 
@@ -135,6 +135,40 @@ test "they agree where another opening splits a wall at a corner" {
   compare_with_model(15483932293388579965)
 }
 
+test "they agree where a second bridge only fits beside a step in the first" {
+  compare_with_model(7730256952472075186)
+}
+
+// The joins that could be an island's second bridge, and are as far from its first as they can be.
+fn best_spaced(joins: [Join], island: [Square], first: Join) -> List<Join> {
+  (extent, taken) = (box_around(island), box_around(first.squares.keys()))
+  for parts in [2, 4, 8, 16] {
+    near = taken.grown(extent.width().ceil_div(parts), extent.height().ceil_div(parts))
+    apart = clear_of(joins, squares_in(near))
+    if not apart.is_empty() { return apart }
+  }
+
+  clear_of(joins, first.squares.keys().flat_map(one => squares_in(box_around([one]).grown(1, 1))))
+}
+
+fn clear_of(joins: [Join], squares: [Square]) -> List<Join> {
+  joins.filter(join => not squares.any(square => join.squares.has(square)))
+}
+
+fn box_around(squares: [Square]) -> Bounds {
+  (xs, ys) = (squares.map(square => square.0).sorted(), squares.map(square => square.1).sorted())
+  Bounds { left: xs[0], bottom: ys[0], right: xs[xs.size - 1] + 1, top: ys[ys.size - 1] + 1 }
+}
+
+fn Join.ties(self, piece: Int, anchors: Set<Int>) -> Bool {
+  (@a == piece and anchors.has(@b)) or (@b == piece and anchors.has(@a))
+}
+
+fn join_of(placed: Placed) -> Join {
+  (a, b) = placed.bridge.pieces
+  Join { a, b, length: placed.bridge.length, squares: squares_inside(placed.bridge.outline) }
+}
+
 fn compare_with_model(seed: u64) {
   var rng = random.new(seed), open = Set<Square>(), protected = Set<Square>()
   for _ in 0..10 { open.add_all(random_patch(edit rng, side - 2)) }
@@ -151,11 +185,7 @@ fn compare_with_model(seed: u64) {
   }
 
   plan = Plan(job)
-  placed = plan.bridges.map(each => {
-    (a, b) = each.bridge.pieces
-    Join { a, b, length: each.bridge.length, squares: squares_inside(each.bridge.outline) }
-  })
-
+  placed = plan.bridges.map(join_of)
   pieces = number_pieces(open)
   free = open.difference(protected)
   possible =
@@ -178,8 +208,17 @@ fn compare_with_model(seed: u64) {
     is_large = area >= job.large_island_area
     expect (plan.status(piece) is :no_second_bridge) == (is_large and not survives_tear)
 
+    // These are the pieces that don't hang from this one.
+    anchors =
+      reach(plan.bridges.filter(each => each.island != piece and not each.is_second).map(join_of)).0
+    squares = pieces.keys().filter(square => pieces.get(square) == piece)
+    choices =
+      best_spaced(possible.filter(join => join.ties(piece, anchors)), squares, placed[first])
+    if plan.status(piece) is :no_second_bridge { expect choices.is_empty() }
+
     second = plan.bridges.find_where(each => each.island == piece and each.is_second) else continue
     expect is_large and survives_tear
+    expect choices.has(placed[second]) and choices.all(join => join.length >= placed[second].length)
     for (x, y) in placed[first].squares {
       around = squares_in(Bounds { left: x - 1, bottom: y - 1, right: x + 2, top: y + 2 })
       expect not around.any(square => placed[second].squares.has(square))

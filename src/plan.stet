@@ -1,10 +1,12 @@
 // Turns a job into bridges and revised outlines.
 import ./bounds { Bounds }
 import ./bridge { Bridge }
+import ./clearance
 import ./corridor { Corridor, Direction }
 import ./fraction { Fraction }
 import ./job { Job }
 import ./region { Region }
+import ./spans { Span }
 import ./stencil { Island, Stencil }
 import ./support { Link, Support, Tie }
 
@@ -136,12 +138,20 @@ fn second_bridge(job: Job, island: Island, first: Bridge, choices: [Corridor]) -
     x = x.ceil_div(2)
     y = y.ceil_div(2)
     avoided = Bounds.around(first.outline).grown(x, y)
-    found = choices.filter_map(
-      across => bridge.shortest(across, job.bridge_width, job.max_bridge_length, avoided)
-    )
-    if found.min_by(second => second.rank()) is some(best) { return best }
-    if x == 1 and y == 1 { return none }
+    found = best_bridge(job, choices, across => bridge.where_overlapping(across, avoided))
+    if found is not none { return found }
+    if x == 1 and y == 1 { break }
   }
+
+  // If the first bridge's ends slant or step, there may still be room in a corner of its box.
+  best_bridge(job, choices, across => clearance.where_near(across, first.outline))
+}
+
+fn best_bridge(job: Job, choices: [Corridor], blocked_in: fn(Corridor) -> List<Span>) -> Bridge? {
+  found = choices.filter_map(
+    across => bridge.shortest(across, job.bridge_width, job.max_bridge_length, blocked_in(across))
+  )
+  found.min_by(second => second.rank())
 }
 
 // Takes the bridges out of the openings. A spoiled sheet costs more than a crash, so this measures

@@ -1,4 +1,4 @@
-import ./shapes { box }
+import ./shapes { box, polygon }
 
 fn job_for(open: Region, details: [Region] = []) -> Job {
   Job {
@@ -58,6 +58,17 @@ test "two bridges share a side if they must, but don't touch" {
 
   cramped = plan_with_large(1, letter_o(), [box(0, 0, 20, 30).without(box(0, 6, 3, 10))])
   expect cramped.bridges.size == 1 and cramped.statuses() == [Status.no_second_bridge]
+}
+
+// Only the two slanted sides of this island can take a bridge, and their boxes overlap.
+fn plan_for_italic(thickness: Int) -> Plan {
+  island = polygon([(10, 10), (10 + thickness, 10), (18 + thickness, 12), (18, 12)])
+  plan_with_large(1, box(0, 0, 50, 30).without(island), [box(0, 0, 50, 5), box(0, 20, 50, 25)])
+}
+
+test "a second bridge fits if it's a unit from the first, even inside the box around that" {
+  expect ties(plan_for_italic(5)) == [(1, 0, 18), (1, 0, 35)]
+  expect plan_for_italic(4).statuses() == [Status.no_second_bridge]
 }
 
 test "an island inside a large one is no second support for it" {
