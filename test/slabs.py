@@ -47,7 +47,10 @@ def spans(edge, y):
 def cut_into_slabs(rings):
     walls = [e for ring in rings for e in edges(ring) if e[0][1] != e[1][1]]
     heights = {y for ring in rings for _, y in ring}
-    for a, b in itertools.combinations(walls, 2):
+    extents = {e: sorted(y for _, y in e) for e in walls}
+    for (a, (a_low, a_high)), (b, (b_low, b_high)) in itertools.combinations(extents.items(), 2):
+        if a_high <= b_low or b_high <= a_low:
+            continue
         at_0, at_1 = x_at(a, 0) - x_at(b, 0), x_at(a, 1) - x_at(b, 1)
         if at_0 != at_1 and spans(a, y := at_0 / (at_0 - at_1)) and spans(b, y):
             heights.add(y)

@@ -1,14 +1,19 @@
 #!/usr/bin/env python3
-"""Checks the built program on tangled, slanted polygons."""
+"""Checks the built program on slanted lettering and tangled polygons."""
 import json
 import math
 import os
 import random
 import subprocess
 import sys
+from collections import Counter
 from fractions import Fraction
 
+from search import is_apart, possible_bridges, reach
 from slabs import Sheet, area, edges
+
+# In these jobs, a wall passes from one piece to another at a point.
+KEPT_SEEDS = [534, 1370]
 
 
 def islands_with(plan, status):
@@ -36,6 +41,7 @@ def check_bridge(job, bridge, sheet):
             first, last = slab[run[0]], slab[run[-1]]
             length = max(length, last.top[1] - first.top[0], last.bottom[1] - first.bottom[0])
     assert bridge["length"] == math.ceil(length), "wrong length"
+    assert length <= job.get("max_bridge_length", math.inf), "a bridge is over the limit"
 
 
 def check_outlines(plan, sheet):
@@ -58,7 +64,66 @@ def check_what_falls(job, plan, sheet):
         assert island not in sheet.fallen(whole), "a large island falls if its first bridge tears"
 
 
-def check_plan(job, plan):
+def links_of(bridges):
+    return [({bridge["island"], bridge["to"]}, bridge["length"]) for bridge in bridges]
+
+
+def first_bridges(plan):
+    return [bridge for bridge in plan["bridges"] if not bridge["is_second"]]
+
+
+def check_first_bridges(plan, possible):
+    held, least = reach({(bridge.pieces, bridge.length) for bridge in possible})
+    out_of_reach = {island["number"] for island in plan["islands"]} - held
+    assert islands_with(plan, "unsupported") == out_of_reach, "the wrong islands are given up"
+    assert sorted(b["island"] for b in first_bridges(plan)) == sorted(held - {0}), "not one each"
+    assert sum(bridge["length"] for bridge in first_bridges(plan)) == least, "not the shortest set"
+
+
+def box_around(points):
+    xs, ys = zip(*points)
+    return math.floor(min(xs)), math.floor(min(ys)), math.ceil(max(xs)), math.ceil(max(ys))
+
+
+def spacings(island_cells, first):
+    """What a second bridge might keep clear of and by how much, from the best choice to the last."""
+    corners = [(x, y) for c in island_cells for x in c.bottom + c.top for y in (c.low, c.high)]
+    left, bottom, right, top = box_around(corners)
+    x, y = right - left, top - bottom
+    left, bottom, right, top = box_around(first)
+    while True:
+        x, y = (x + 1) // 2, (y + 1) // 2
+        yield [[(left, bottom), (right, bottom), (right, top), (left, top)]], x, y
+        if x == y == 1:
+            break
+    yield [list(edge) for edge in edges(first)], 1, 1
+
+
+def check_second_bridge(plan, first, possible, sheet):
+    island = first["island"]
+    seconds = [b for b in plan["bridges"] if b["is_second"] and b["island"] == island]
+    anchors, _ = reach(links_of(bridge for bridge in first_bridges(plan) if bridge is not first))
+    choices = [bridge for bridge in possible if island in bridge.pieces and bridge.pieces & anchors]
+    cells = [cell for cell in sheet.solid if sheet.pieces[cell] == island]
+    ladder = list(spacings(cells, sheet.read(first["outline"])))
+    if island in islands_with(plan, "no_second_bridge"):
+        assert not any(is_apart(b.parts, *ladder[-1]) for b in choices), "a second bridge does fit"
+    if not seconds:
+        return
+
+    [second] = seconds
+    assert second["to"] in anchors, "a second bridge leads to an island that hangs from its own"
+    sides = [list(edge) for edge in edges(sheet.read(second["outline"]))]
+    for spacing in ladder:
+        lengths = [bridge.length for bridge in choices if is_apart(bridge.parts, *spacing)]
+        if is_apart(sides, *spacing):
+            assert all(second["length"] <= length for length in lengths), "a second bridge is too long"
+            return
+        assert not lengths, "a second bridge could be further from the first"
+    raise AssertionError("a second bridge is within a unit of the first")
+
+
+def check_plan(job, plan, possible):
     rings = plan["outlines"] + [bridge["outline"] for bridge in plan["bridges"]]
     sheets = {direction: Sheet(job, direction, rings) for direction in ("horizontal", "vertical")}
     for sheet in sheets.values():
@@ -68,8 +133,13 @@ def check_plan(job, plan):
         check_bridge(job, bridge, sheets[bridge["direction"]])
     check_what_falls(job, plan, sheets["horizontal"])
 
+    possible = [bridge for bridge in possible if bridge.length <= job.get("max_bridge_length", math.inf)]
+    check_first_bridges(plan, possible)
+    for first in first_bridges(plan):
+        check_second_bridge(plan, first, possible, sheets["horizontal"])
 
-def random_job(rng):
+
+def tangled_job(rng):
     """A small grid makes edges touch and overlap. The largest one strains the arithmetic."""
     reach = rng.choice([3, 6, 10**7])
 
@@ -91,19 +161,77 @@ def random_job(rng):
     }
 
 
-def main(job_count):
-    bridge_count = 0
-    for seed in range(job_count):
-        job = random_job(random.Random(seed))
+def lettering_job(rng):
+    """A leaning letter with one or two counters, like an O or a B. A counter may hold a small O."""
+    unit, lean = rng.choice([1, 1, 1, 200_000]), rng.choice([0, 0.2, -0.4, 1])
+
+    def oval(x, y, rx, ry, corners):
+        start = rng.uniform(0, math.tau)
+        angles = [start + math.tau * i / corners for i in range(corners)]
+        points = [(x + rx * math.cos(angle), y + ry * math.sin(angle)) for angle in angles]
+        return [[round((px + lean * py) * unit), round(py * unit)] for px, py in points]
+
+    openings = [{"outline": oval(0, 0, 20, 28, rng.randint(8, 12)), "holes": []}]
+    if rng.random() < 0.3:
+        openings[0]["holes"].append(oval(0, 0, 14, 20, 7))
+        openings.append({"outline": oval(0, 0, 9, 12, 6), "holes": [oval(0, 0, 4, 6, 4)]})
+    else:
+        for y in rng.choice([[0], [-9, 9]]):
+            counter = oval(rng.randint(-2, 2), y, rng.randint(3, 10), rng.randint(3, 8), rng.randint(3, 7))
+            openings[0]["holes"].append(counter)
+
+    details = [
+        oval(rng.randint(-18, 18), rng.randint(-14, 14), rng.randint(3, 9), rng.randint(3, 9), 4)
+        for _ in range(rng.randint(0, 5))
+    ]
+    return {
+        "bridge_width": rng.randint(unit, 9 * unit),
+        "large_island_area": rng.choice([0, 60]) * unit**2,
+        "openings": openings,
+        "protected": [{"outline": detail, "holes": []} for detail in details],
+    }
+
+
+def run(job, output_format):
+    command = [os.environ["PROGRAM"], "--format", output_format]
+    return subprocess.run(command, input=json.dumps(job), capture_output=True, text=True)
+
+
+def check_job(job, possible):
+    try:
+        result = run(job, "json")
+        assert result.stdout, result.stderr
+        plan = json.loads(result.stdout)
+        assert result.returncode == bool(islands_with(plan, "unsupported")), "wrong exit code"
+        check_plan(job, plan, possible)
+        return plan
+    except Exception:
         print(json.dumps(job))
-        command = [os.environ["PROGRAM"], "--format", "json"]
-        run = subprocess.run(command, input=json.dumps(job), capture_output=True, text=True)
-        assert run.stdout, run.stderr
-        plan = json.loads(run.stdout)
-        assert run.returncode == any(island["status"] == "unsupported" for island in plan["islands"])
-        check_plan(job, plan)
-        bridge_count += len(plan["bridges"])
-    assert bridge_count >= job_count, "the jobs are too plain to show much"
+        raise
 
 
-main(int(sys.argv[1]) if len(sys.argv) > 1 else 30)
+def plans_for(seed):
+    """Checks a job with no limit on length, and then with one at or just under a bridge's."""
+    rng = random.Random(seed // 2)
+    job = lettering_job(rng) if seed % 2 else tangled_job(rng)
+    possible = possible_bridges(job)
+    plans = [check_job(job, possible)]
+    if bridges := plans[0]["bridges"]:
+        limit = max(rng.choice(bridges)["length"] - rng.randint(0, 1), 1)
+        plans.append(check_job({**job, "max_bridge_length": limit}, possible))
+    return plans
+
+
+def main(job_count):
+    seen = Counter()
+    for seed in [*range(job_count), *KEPT_SEEDS]:
+        for plan in plans_for(seed):
+            seen.update(island["status"] for island in plan["islands"])
+            seen.update("second" if bridge["is_second"] else "first" for bridge in plan["bridges"])
+    print(dict(seen))
+    rarest = min(seen[kind] for kind in ("unsupported", "no_second_bridge", "second"))
+    assert seen["first"] >= job_count and rarest >= job_count / 5, "the jobs are too plain to show much"
+
+
+if __name__ == "__main__":
+    main(int(sys.argv[1]) if len(sys.argv) > 1 else 60)
