@@ -9,6 +9,7 @@ import sys
 from collections import Counter
 from fractions import Fraction
 
+import outputs
 from search import is_apart, possible_bridges, reach
 from slabs import Sheet, area, edges
 
@@ -123,9 +124,7 @@ def check_second_bridge(plan, first, possible, sheet):
     raise AssertionError("a second bridge is within a unit of the first")
 
 
-def check_plan(job, plan, possible):
-    rings = plan["outlines"] + [bridge["outline"] for bridge in plan["bridges"]]
-    sheets = {direction: Sheet(job, direction, rings) for direction in ("horizontal", "vertical")}
+def check_plan(job, plan, sheets, possible):
     for sheet in sheets.values():
         check_islands(plan, sheet)
         check_outlines(plan, sheet)
@@ -199,11 +198,18 @@ def run(job, output_format):
 
 def check_job(job, possible):
     try:
-        result = run(job, "json")
-        assert result.stdout, result.stderr
-        plan = json.loads(result.stdout)
-        assert result.returncode == bool(islands_with(plan, "unsupported")), "wrong exit code"
-        check_plan(job, plan, possible)
+        results = {name: run(job, name) for name in ("json", "svg", "preview", "report")}
+        assert results["json"].stdout, results["json"].stderr
+        plan = json.loads(results["json"].stdout)
+        rings = plan["outlines"] + [bridge["outline"] for bridge in plan["bridges"]]
+        sheets = {way: Sheet(job, way, rings) for way in ("horizontal", "vertical")}
+        check_plan(job, plan, sheets, possible)
+
+        outputs.check_cutting_file(results["svg"].stdout, plan, sheets["horizontal"])
+        outputs.check_preview(results["preview"].stdout, plan)
+        outputs.check_report(results["report"].stdout, plan)
+        for result in results.values():
+            outputs.check_warnings(result, plan)
         return plan
     except Exception:
         print(json.dumps(job))
