@@ -17,15 +17,10 @@ pub fn cutting_file(job: Job, plan: Plan) -> Text {
 
 // The finished stencil, with its bridges, protected details and unsupported islands in color.
 pub fn preview(job: Job, plan: Plan) -> Text {
-  var loose = List<Ring>()
-  for i, island in plan.islands {
-    if plan.status(i + 1) is :unsupported { loose.push(island.outline) }
-  }
-
   view = view_of(job)
   layers: List<Html> = [
     "<rect x='{view.left}' y='{-view.top}' width='100%' height='100%' fill='#d9c7a3'/>\n",
-    layer("unsupported", loose, "#d62828"),
+    layer("unsupported", plan.unsupported_outlines(), "#d62828"),
     layer("open", plan.revised.rings, "#ffffff"),
     layer("bridges", plan.bridges.map(placed => placed.bridge.outline), "#1d5fbf"),
     layer("protected", job.protected.rings, "#2a9d5c", opacity: "0.4"),

@@ -5,9 +5,9 @@ import ./clearance
 import ./corridor { Corridor, Direction }
 import ./fraction { Fraction }
 import ./job { Job }
-import ./region { Region }
+import ./region { Region, Ring }
 import ./spans { Span }
-import ./stencil { Island, Stencil }
+import ./stencil { Island, Stencil, frees_only }
 import ./support { Link, Support, Tie }
 
 // A bridge, and the island that it was placed to hold.
@@ -44,13 +44,21 @@ pub fn Plan.new(job: Job) -> Plan {
     result.status(piece) is :unsupported or is_bridged(result.bridges, result.supports, piece)
   }
 
+  // Nothing else comes loose when the revised outlines are cut. This is checked on every run.
+  claim frees_only(result.revised, result.unsupported_outlines())
+
   stencil = Stencil(job.open)
   candidates = find_candidates(job, stencil)
   supports = support.connect(stencil.islands.size + 1, links_of(candidates))
   (seconds, lacking_second) = second_bridges(job, stencil, candidates, supports)
   bridges = first_bridges(candidates, supports) + seconds
   (revised, areas) = revise(job, bridges)
-  Plan { islands: stencil.islands, supports, lacking_second, bridges, revised, areas }
+  plan = Plan { islands: stencil.islands, supports, lacking_second, bridges, revised, areas }
+  if not frees_only(plan.revised, plan.unsupported_outlines()) {
+    panic("a piece would fall out that isn't named as unsupported")
+  }
+
+  plan
 }
 
 pub fn Plan.status(self, piece: Int) -> Status {
@@ -60,6 +68,21 @@ pub fn Plan.status(self, piece: Int) -> Status {
 
 // There's one for each island.
 pub fn Plan.statuses(self) -> List<Status> { List.filled_by(@islands.size, i => @status(i + 1)) }
+
+pub fn Plan.unsupported_outlines(self) -> List<Ring> {
+  claim every outline in result {
+    any i, island in @islands {
+      island.outline == outline and @supports[i + 1] is :unsupported
+    }
+  }
+
+  var outlines = List<Ring>()
+  for i, island in @islands {
+    if @status(i + 1) is :unsupported { outlines.push(island.outline) }
+  }
+
+  outlines
+}
 
 // The best come first.
 fn find_candidates(job: Job, stencil: Stencil) -> List<Candidate> {

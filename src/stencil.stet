@@ -1,6 +1,6 @@
 // Finds the pieces of material that the openings leave.
 import ./fraction { Fraction }
-import ./geometry { Vertex }
+import ./geometry { Edge, Vertex }
 import ./region { Region, Ring }
 import ./sweep
 
@@ -40,6 +40,15 @@ pub fn Stencil.new(take open: Region) -> Stencil {
 }
 
 pub fn Stencil.island(self, piece: Int) -> read Island { @islands[piece - 1] }
+
+// Whether every piece that these openings free has one of the outlines. A piece falls out wherever
+// a ring goes clockwise. That's told here by its area, so as not to rely on how islands are found.
+pub fn frees_only(open: Region, outlines: [Ring]) -> Bool {
+  expected = Set.of(outlines.map(outline => corners(outline)))
+  open.rings.all(ring => region.enclosed_area(ring).is_at_least(0) or expected.has(corners(ring)))
+}
+
+fn corners(ring: [Edge]) -> List<Vertex> { ring.map(edge => edge.from) }
 
 // The sweep first meets each ring from outside it. If that side is open, the ring surrounds a new
 // island. Otherwise it's cut into the same piece as the nearest ring to its left.

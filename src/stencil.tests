@@ -26,3 +26,16 @@ test "an island's area leaves out the openings and the islands inside it" {
   inner = box(5, 5, 15, 15).without(box(6, 6, 14, 14))
   expect island_areas([outer, inner, box(16, 8, 18, 9)]) == ["222", "64"]
 }
+
+test "a loose piece is noticed, even if it's inside an expected one or held by a corner" {
+  outer = box(0, 0, 20, 20).without(box(1, 1, 19, 19))
+  inner = box(5, 5, 9, 9).without(polygon([(5, 5), (8, 6), (6, 7)]))
+  open = Region.union([outer, inner])
+  outlines = Stencil(open).islands.map(island => island.outline)
+  expect frees_only(open, outlines)
+  expect not frees_only(open, outlines[..1]) and not frees_only(open, outlines[1..])
+  expect frees_only(outer.without(box(0, 9, 1, 11)), [])
+
+  // This bridge only reaches the island with its tip.
+  expect not frees_only(outer.without(polygon([(0, 9), (1, 10), (0, 11)])), [])
+}
