@@ -113,6 +113,11 @@ pub fn Edge.rising(self) -> Edge {
   if @rises() { self } else { @reversed() }
 }
 
+pub fn Edge.has(self, vertex: Vertex) -> Bool {
+  Edge { from, to, .. } = @rising()
+  @line.side(vertex) == 0 and not vertex.is_before(from) and not to.is_before(vertex)
+}
+
 // Swaps x and y. The edge is also reversed, so that what was on its left still is.
 pub fn Edge.transposed(self) -> Edge {
   Edge {

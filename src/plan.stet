@@ -2,6 +2,7 @@
 import ./bounds { Bounds }
 import ./bridge { Bridge }
 import ./clearance
+import ./contact
 import ./corridor { Corridor, Direction }
 import ./fraction { Fraction }
 import ./job { Job }
@@ -44,14 +45,22 @@ pub fn Plan.new(job: Job) -> Plan {
     result.status(piece) is :unsupported or is_bridged(result.bridges, result.supports, piece)
   }
 
-  // Nothing else comes loose when the revised outlines are cut. This is checked on every run.
+  // Nothing else comes loose when the revised outlines are cut, and each bridge meets material
+  // across its full width at both ends. These are checked on every run.
   claim frees_only(result.revised, result.unsupported_outlines())
+  claim every placed in result.bridges {
+    contact.has_full_contact(placed.bridge, Stencil(job.open))
+  }
 
   stencil = Stencil(job.open)
   candidates = find_candidates(job, stencil)
   supports = support.connect(stencil.islands.size + 1, links_of(candidates))
   (seconds, lacking_second) = second_bridges(job, stencil, candidates, supports)
   bridges = first_bridges(candidates, supports) + seconds
+  if not contact.all_land(bridges.map(placed => placed.bridge), stencil) {
+    panic("a bridge doesn't meet material across its full width")
+  }
+
   (revised, areas) = revise(job, bridges)
   plan = Plan { islands: stencil.islands, supports, lacking_second, bridges, revised, areas }
   if not frees_only(plan.revised, plan.unsupported_outlines()) {
