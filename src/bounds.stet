@@ -31,6 +31,17 @@ pub fn Bounds.of(vertex: Vertex) -> Bounds {
   }
 }
 
+// A whole number compares with a fraction as it does with the fraction rounded down.
+pub proof fn rounds_down(numerator: Int, denominator: Int, whole: Int) {
+  claim if denominator > 0 {
+    (whole <= numerator.floor_div(denominator)) == (whole * denominator <= numerator)
+  }
+
+  claim if denominator < 0 {
+    (whole <= numerator.floor_div(denominator)) == (whole * denominator >= numerator)
+  }
+}
+
 pub fn Bounds.width(self) -> Int { @right - @left }
 pub fn Bounds.height(self) -> Int { @top - @bottom }
 

@@ -1,4 +1,6 @@
 // Places the shortest bridge that a corridor has room for.
+part proofs/bridge
+
 import ./bounds { Bounds }
 import ./corridor { Corridor, Direction, Section }
 import ./geometry { Coordinate, Edge, Length, Line, Vertex }
@@ -22,6 +24,43 @@ pub fn Bridge.other_end(self, piece: Size) -> Size {
   if @pieces.0 == piece { @pieces.1 } else { @pieces.0 }
 }
 
+// The corridor has room for a bridge between these sides, and no line along it is over this long.
+pub spec fn fits(corridor: Corridor, band: Span, length: Int) -> Bool {
+  corridor.covers(band) and every section in corridor.sections {
+    not is_apart_in(section, section.left.line, section.right.line, length, band)
+  }
+}
+
+// Two lines are furthest apart at the top or the bottom of what the section and the band share.
+spec fn is_apart_in(section: Section, left: Line, right: Line, distance: Int, band: Span) -> Bool {
+  opaque
+  Section { bottom, top, .. } = section
+  if band.high * bottom.w <= bottom.y or top.y <= band.low * top.w { return false }
+  at_bottom = if band.low * bottom.w <= bottom.y {
+    is_apart_at(left, right, distance, bottom.y, bottom.w)
+  } else {
+    is_apart_at(left, right, distance, band.low, 1)
+  }
+
+  at_top = if top.y <= band.high * top.w {
+    is_apart_at(left, right, distance, top.y, top.w)
+  } else {
+    is_apart_at(left, right, distance, band.high, 1)
+  }
+
+  at_bottom or at_top
+}
+
+// At the height y / w, a rising line's x is (offset * w + dx * y) / (dy * w).
+spec fn is_apart_at(left: Line, right: Line, distance: Int, y: Int, w: Int) -> Bool {
+  (right.offset * w + right.dx * y) * left.dy - (left.offset * w + left.dx * y) * right.dy
+    > distance * left.dy * right.dy * w
+}
+
+spec fn is_free(corridor: Corridor, band: Span, length: Int, blocked: [Span]) -> Bool {
+  fits(corridor, band, length) and every span in blocked { not span.overlaps(band) }
+}
+
 // Of the shortest bridges that stay out of `blocked`, returns the one in the middle of the most
 // room.
 pub fn shortest(
@@ -31,10 +70,38 @@ pub fn shortest(
   blocked: [Span] = [],
 ) -> Bridge? {
   claim if result is some(bridge) { bridge.band.width() == width and bridge.length <= max_length }
+  claim if result is some(bridge) {
+    bridge.pieces == (corridor.left_piece, corridor.right_piece)
+      and is_free(corridor, bridge.band, bridge.length, blocked)
+  }
+
+  // It finds a bridge if any fits, and no other is a unit shorter.
+  claim every band: Span {
+    if band.high - band.low == width and is_free(corridor, band, max_length, blocked) {
+      result is not none
+    }
+  }
+
+  claim every band: Span {
+    if result is some(bridge) and bridge.length > 1 and band.high - band.low == width {
+      not is_free(corridor, band, bridge.length - 1, blocked)
+    }
+  }
 
   var room = try find_room(corridor, width, max_length, blocked)
   var length = max_length, too_short = 0
   while length - too_short > 1 {
+    invariant 0 <= too_short < length <= max_length
+    invariant every band: Span {
+      if room.includes(band) { is_free(corridor, band, length, blocked) }
+    }
+
+    invariant every band: Span {
+      if too_short > 0 and band.high - band.low == width {
+        not is_free(corridor, band, too_short, blocked)
+      }
+    }
+
     trial = (too_short + length) / 2
     if find_room(corridor, width, trial, blocked) is some(found) {
       room = found
@@ -56,6 +123,16 @@ pub fn shortest(
 }
 
 fn find_room(corridor: Corridor, width: Length, length: Int, blocked: [Span]) -> Span? {
+  claim every band: Span {
+    if result is some(room) and room.includes(band) { is_free(corridor, band, length, blocked) }
+  }
+
+  claim every band: Span {
+    if band.high - band.low == width and is_free(corridor, band, length, blocked) {
+      result is not none
+    }
+  }
+
   too_long = corridor.sections.filter_map(
     section => where_apart(section, section.left.line, section.right.line, length)
   )
@@ -79,6 +156,13 @@ pub fn where_overlapping(corridor: Corridor, avoided: Bounds) -> List<Span> {
 // The heights in a section at which one rising line is more than `distance` to the right of
 // another, widened to whole numbers.
 fn where_apart(section: Section, left: Line, right: Line, distance: Int) -> Span? {
+  claim every band: Span {
+    is_apart_in(section, left, right, distance, band)
+      == (result is some(span) and span.overlaps(band))
+  } by {
+    is_apart_where_solved(section, left, right, distance, band)
+  }
+
   // At height y, the excess over `distance` is (base + slope * y) / (left.dy * right.dy).
   base: i128 = right.offset * left.dy - left.offset * right.dy - distance * left.dy * right.dy
   slope: i128 = right.turn(left)

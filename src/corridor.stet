@@ -18,7 +18,7 @@ pub fn Direction.orient(self, edges: [Edge]) -> List<Edge> {
 }
 
 // A trapezoid of open area between two rising edges and the heights of two vertices.
-pub data Section { left: Edge, right: Edge, bottom: Vertex, top: Vertex }
+pub data Section { left: Edge, right: Edge, bottom: Vertex, top: Vertex } where bottom.is_below(top)
 
 // A stack of sections between two unbroken walls, with no material or protected detail in it. So
 // any band across it is a sound bridge.
@@ -31,8 +31,21 @@ pub data Corridor {
 
 fn Corridor.top(self) -> Vertex { @sections[@sections.size - 1].top }
 
+pub spec fn Corridor.covers(self, band: Span) -> Bool {
+  (bottom, top) = (@sections[0].bottom, @sections[@sections.size - 1].top)
+  bottom.y <= band.low * bottom.w and band.high * top.w <= top.y
+}
+
 // The whole-number heights that a bridge's sides may lie between.
 pub fn Corridor.span(self) -> Span? {
+  claim every band: Span {
+    @covers(band) == (result is some(span) and span.includes(band))
+  } by {
+    (bottom, top) = (@sections[0].bottom, @sections[@sections.size - 1].top)
+    bounds.rounds_down(-bottom.y, bottom.w, -band.low)
+    bounds.rounds_down(top.y, top.w, band.high)
+  }
+
   low = Bounds.of(@sections[0].bottom).top
   high = Bounds.of(@top()).bottom
   if low < high { Span { low, high } } else { none }

@@ -5,6 +5,9 @@ pub data Span { low: Int, high: Int } where low < high
 
 pub fn Span.width(self) -> Int { @high - @low }
 
+pub spec fn Span.includes(self, other: Span) -> Bool { @low <= other.low and other.high <= @high }
+pub spec fn Span.overlaps(self, other: Span) -> Bool { @low < other.high and other.low < @high }
+
 spec fn is_clear(low: Int, high: Int, whole: Span, blocked: [Span]) -> Bool {
   whole.low <= low < high <= whole.high
     and every span in blocked { span.high <= low or high <= span.low }
