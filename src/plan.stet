@@ -8,7 +8,7 @@ import ./fraction { Fraction }
 import ./job { Job }
 import ./region { Region, Ring }
 import ./spans { Span }
-import ./stencil { Island, Stencil, frees_only }
+import ./stencil { Island, Stencil, frame, frees_only }
 import ./support { Link, Support, Tie }
 
 // A bridge, and the island that it was placed to hold.
@@ -38,11 +38,29 @@ spec fn is_bridged(bridges: [Placed], supports: [Support], piece: Int) -> Bool {
     and any placed in bridges { support.joins(placed.bridge.pieces, piece, tie.parent) }
 }
 
+spec fn has_room(job: Job, across: Corridor) -> Bool {
+  any band: Span {
+    band.high - band.low == job.bridge_width and bridge.fits(across, band, job.max_bridge_length)
+  }
+}
+
 pub fn Plan.new(job: Job) -> Plan {
   // No island falls out unannounced.
   claim result.supports.size == result.islands.size + 1
   claim every piece in 1..result.supports.size {
     result.status(piece) is :unsupported or is_bridged(result.bridges, result.supports, piece)
+  }
+
+  // No island is given up while there's room for a bridge from it to the frame, or to an island
+  // that's held.
+  claim result.status(frame) is not :unsupported
+  claim every direction: Direction {
+    every across in corridor.find(Stencil(job.open), job.protected, direction) {
+      if has_room(job, across) {
+        (result.status(across.left_piece) is :unsupported)
+          == (result.status(across.right_piece) is :unsupported)
+      }
+    }
   }
 
   // Nothing else comes loose when the revised outlines are cut, and each bridge meets material
@@ -93,17 +111,37 @@ pub fn Plan.unsupported_outlines(self) -> List<Ring> {
   outlines
 }
 
+spec fn is_offered(job: Job, across: Corridor, candidates: [Candidate]) -> Bool {
+  not has_room(job, across) or any candidate in candidates {
+    candidate.bridge.pieces == (across.left_piece, across.right_piece)
+  }
+}
+
 // The best come first.
 fn find_candidates(job: Job, stencil: Stencil) -> List<Candidate> {
-  var candidates = List<Candidate>()
-  for direction in Direction.all {
-    for across in take corridor.find(stencil, job.protected, direction) {
-      best = bridge.shortest(across, job.bridge_width, job.max_bridge_length) else continue
-      candidates.push(Candidate { corridor: across, bridge: best })
+  claim every direction: Direction {
+    every across in corridor.find(stencil, job.protected, direction) {
+      is_offered(job, across, result)
     }
   }
 
-  candidates.sorted_by(candidate => candidate.bridge.rank())
+  horizontal = candidates_in(job, corridor.find(stencil, job.protected, :horizontal))
+  vertical = candidates_in(job, corridor.find(stencil, job.protected, :vertical))
+  (horizontal + vertical).sorted_by(candidate => candidate.bridge.rank())
+}
+
+fn candidates_in(job: Job, take corridors: List<Corridor>) -> List<Candidate> {
+  claim every across in old corridors { is_offered(job, across, result) }
+
+  var candidates = List<Candidate>()
+  for at, across in take corridors {
+    invariant every done in (old corridors)[..at] { is_offered(job, done, candidates) }
+
+    best = bridge.shortest(across, job.bridge_width, job.max_bridge_length) else continue
+    candidates.push(Candidate { corridor: across, bridge: best })
+  }
+
+  candidates
 }
 
 fn links_of(candidates: [Candidate]) -> List<Link> {
