@@ -38,6 +38,12 @@ spec fn is_bridged(bridges: [Placed], supports: [Support], piece: Int) -> Bool {
     and any placed in bridges { support.joins(placed.bridge.pieces, piece, tie.parent) }
 }
 
+spec fn survives_tear(bridges: [Placed], supports: [Support], island: Int) -> Bool {
+  any placed in bridges {
+    placed.is_second and support.backs_up(supports, placed.bridge.pieces, island)
+  }
+}
+
 spec fn has_room(job: Job, across: Corridor) -> Bool {
   any band: Span {
     band.high - band.low == job.bridge_width and bridge.fits(across, band, job.max_bridge_length)
@@ -60,6 +66,13 @@ pub fn Plan.new(job: Job) -> Plan {
         (result.status(across.left_piece) is :unsupported)
           == (result.status(across.right_piece) is :unsupported)
       }
+    }
+  }
+
+  // A large island that gets no warning has a route to the frame without its first bridge.
+  claim every i, island in result.islands {
+    if job.is_large(island) and result.status(i + 1) is :supported {
+      survives_tear(result.bridges, result.supports, i + 1)
     }
   }
 
@@ -175,17 +188,38 @@ fn second_bridges(
   candidates: [Candidate],
   supports: [Support],
 ) -> (List<Placed>, Set<Int>) {
-  var large = List<(Size, Tie)>()
+  proved require support.is_tree(supports), supports.size == stencil.islands.size + 1
+  claim every i, island in stencil.islands {
+    if supports[i + 1] is :tied(_) and job.is_large(island) {
+      result.1.has(i + 1) or survives_tear(result.0, supports, i + 1)
+    }
+  }
+
+  var large = List<(Size, Tie)>(), lacking = Set<Int>()
   for island, held in supports {
-    if held is :tied(tie) and job.is_large(stencil.island(island)) { large.push((island, tie)) }
+    invariant every i, each in stencil.islands {
+      if i + 1 < island and supports[i + 1] is :tied(_) and job.is_large(each) {
+        lacking.has(i + 1)
+      }
+    }
+
+    if held is :tied(tie) and job.is_large(stencil.island(island)) {
+      large.push((island, tie))
+      lacking.add(island)
+    }
   }
 
   links = links_of(candidates)
   links_at = support.links_by_piece(supports.size, links)
-  var bridges = List<Placed>(), lacking = Set<Int>.of(large.map(((island, _)) => island))
+  var bridges = List<Placed>()
+  spec needy = lacking
 
   // The furthest islands go first, since one's second bridge may also serve those it hangs from.
   for (island, tie) in large.sorted_by(((_, each)) => -each.depth) {
+    invariant every piece in needy {
+      lacking.has(piece) or survives_tear(bridges, supports, piece)
+    }
+
     if not lacking.has(island) { continue }
     choices = links_at[island]
       .filter(link => support.loop_closed_by(supports, links[link]).has(island))

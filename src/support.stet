@@ -98,11 +98,56 @@ pub fn links_by_piece(piece_count: Size, links: [Link]) -> List<List<Size>> {
   found
 }
 
+pub spec fn is_tree(supports: [Support]) -> Bool {
+  every held in supports {
+    if held is :tied(tie) { leads_to_frame(supports, tie) }
+  }
+}
+
+spec fn depth_of(supports: [Support], piece: Int) -> Int {
+  if supports.get(piece) is some(:tied(tie)) { max(tie.depth, 0) } else { 0 }
+}
+
+// The piece is the island, or its chain of ties to the frame goes through the island.
+spec fn hangs_from(supports: [Support], piece: Int, island: Int) -> Bool {
+  decreases depth_of(supports, piece)
+  claim if result and piece != island { depth_of(supports, island) < depth_of(supports, piece) }
+
+  if piece == island { return true }
+  some(:tied(tie)) = supports.get(piece) else return false
+  leads_to_frame(supports, tie) and hangs_from(supports, tie.parent, island)
+}
+
+// If the island's tie tore, the link would join what came loose to what's still held.
+pub spec fn backs_up(supports: [Support], link: Link, island: Int) -> Bool {
+  link.0 < supports.size
+    and is_held(supports, link.0)
+    and link.1 < supports.size
+    and is_held(supports, link.1)
+    and hangs_from(supports, link.0, island) != hangs_from(supports, link.1, island)
+}
+
 // The islands whose ties would form a loop with a new link between two held pieces. Each of them
 // would then stay in if its own tie tore.
 pub fn loop_closed_by(supports: [Support], link: Link) -> List<Size> {
+  proved require is_tree(supports)
+  claim every island in result { backs_up(supports, link, island) }
+
   var islands = List<Size>(), deeper = link.0, other = link.1
   while deeper != other {
+    invariant if islands.is_empty() {
+      deeper == link.0 and other == link.1
+    } else {
+      backs_up(supports, link, islands[0])
+    }
+
+    invariant every island in islands { backs_up(supports, link, island) }
+    invariant every island: Size {
+      if hangs_from(supports, deeper, island) != hangs_from(supports, other, island) {
+        hangs_from(supports, link.0, island) != hangs_from(supports, link.1, island)
+      }
+    }
+
     if held_depth(supports[deeper]) < held_depth(supports[other]) { swap(edit deeper, edit other) }
     :tied(tie) = supports[deeper] else panic("only the frame is held with no tie")
     islands.push(deeper)
