@@ -44,6 +44,10 @@ spec fn survives_tear(bridges: [Placed], supports: [Support], island: Int) -> Bo
   }
 }
 
+spec fn has_right_size(job: Job, placed: Bridge) -> Bool {
+  placed.band.high - placed.band.low == job.bridge_width and placed.length <= job.max_bridge_length
+}
+
 spec fn has_room(job: Job, across: Corridor) -> Bool {
   any band: Span {
     band.high - band.low == job.bridge_width and bridge.fits(across, band, job.max_bridge_length)
@@ -76,12 +80,22 @@ pub fn Plan.new(job: Job) -> Plan {
     }
   }
 
+  claim every placed in result.bridges { has_right_size(job, placed.bridge) }
+
   // Nothing else comes loose when the revised outlines are cut, and each bridge meets material
   // across its full width at both ends. These are checked on every run.
   claim frees_only(result.revised, result.unsupported_outlines())
   claim every placed in result.bridges {
     contact.has_full_contact(placed.bridge, Stencil(job.open))
   }
+
+  // So are these: the open areas differ by just the material added, and none of that is protected.
+  spec added = material_of(result.bridges)
+  claim result.revised == job.open.without(added)
+  claim result.areas.before == job.open.area() and result.areas.after == result.revised.area()
+  claim result.areas.lost == added.area()
+    and result.areas.after.plus(result.areas.lost) == result.areas.before
+  claim added.without(job.protected).area() == added.area()
 
   stencil = Stencil(job.open)
   candidates = find_candidates(job, stencil)
@@ -132,6 +146,7 @@ spec fn is_offered(job: Job, across: Corridor, candidates: [Candidate]) -> Bool 
 
 // The best come first.
 fn find_candidates(job: Job, stencil: Stencil) -> List<Candidate> {
+  claim every candidate in result { has_right_size(job, candidate.bridge) }
   claim every direction: Direction {
     every across in corridor.find(stencil, job.protected, direction) {
       is_offered(job, across, result)
@@ -144,6 +159,7 @@ fn find_candidates(job: Job, stencil: Stencil) -> List<Candidate> {
 }
 
 fn candidates_in(job: Job, take corridors: List<Corridor>) -> List<Candidate> {
+  claim every candidate in result { has_right_size(job, candidate.bridge) }
   claim every across in old corridors { is_offered(job, across, result) }
 
   var candidates = List<Candidate>()
@@ -169,6 +185,9 @@ spec fn is_built(held: Support, candidates: [Candidate], bridges: [Placed]) -> B
 
 fn first_bridges(candidates: [Candidate], supports: [Support]) -> List<Placed> {
   claim every held in supports { is_built(held, candidates, result) }
+  claim every placed in result {
+    any candidate in candidates { placed.bridge == candidate.bridge }
+  }
 
   var bridges = List<Placed>()
   for island, held in supports {
@@ -189,6 +208,7 @@ fn second_bridges(
   supports: [Support],
 ) -> (List<Placed>, Set<Int>) {
   proved require support.is_tree(supports), supports.size == stencil.islands.size + 1
+  claim every placed in result.0 { has_right_size(job, placed.bridge) }
   claim every i, island in stencil.islands {
     if supports[i + 1] is :tied(_) and job.is_large(island) {
       result.1.has(i + 1) or survives_tear(result.0, supports, i + 1)
@@ -236,6 +256,8 @@ fn second_bridges(
 // A second bridge next to the first would leave the island free to twist. So this keeps them apart
 // by half the island's width or height if it can, or else by a quarter, and so on down to one unit.
 fn second_bridge(job: Job, island: Island, first: Bridge, choices: [Corridor]) -> Bridge? {
+  claim if result is some(second) { has_right_size(job, second) }
+
   extent = Bounds.around(island.outline)
   var x = extent.width(), y = extent.height()
   loop {
@@ -252,16 +274,22 @@ fn second_bridge(job: Job, island: Island, first: Bridge, choices: [Corridor]) -
 }
 
 fn best_bridge(job: Job, choices: [Corridor], blocked_in: fn(Corridor) -> List<Span>) -> Bridge? {
+  claim if result is some(second) { has_right_size(job, second) }
+
   found = choices.filter_map(
     across => bridge.shortest(across, job.bridge_width, job.max_bridge_length, blocked_in(across))
   )
   found.min_by(second => second.rank())
 }
 
+fn material_of(bridges: [Placed]) -> Region {
+  Region.enclosed_by(bridges.flat_map(placed => placed.bridge.outline))
+}
+
 // Takes the bridges out of the openings. A spoiled sheet costs more than a crash, so this measures
 // each area from its own outlines, and stops if they disagree or if a detail is covered.
 fn revise(job: Job, bridges: [Placed]) -> (Region, Areas) {
-  added = Region.enclosed_by(bridges.flat_map(placed => placed.bridge.outline))
+  added = material_of(bridges)
   revised = job.open.without(added)
   areas = Areas { before: job.open.area(), after: revised.area(), lost: added.area() }
   if areas.after.plus(areas.lost) != areas.before {

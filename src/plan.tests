@@ -1,3 +1,5 @@
+import sim
+import tasks
 import ./shapes { box, polygon }
 
 fn job_for(open: Region, details: [Region] = []) -> Job {
@@ -82,4 +84,19 @@ test "one second bridge serves a whole chain of large islands" {
   plan = plan_with_large(1, open)
   expect ties(plan) == [(1, 0, 1), (2, 1, 2), (2, 0, 3)]
   expect plan.statuses() == [Status.supported, :supported]
+}
+
+fn is_stopped(job: Job, bridges: [Placed]) -> Bool {
+  tasks.isolated(() => { _ = revise(job, bridges) }) catch _ { return true }
+  false
+}
+
+test "a bridge that's over a detail or over material stops the plan" {
+  bridges = Plan(job_for(letter_o())).bridges
+  speck = box(1, 14, 2, 15)
+  expect not is_stopped(job_for(letter_o()), bridges)
+
+  sim.allow_panics(2)
+  expect is_stopped(job_for(letter_o(), [speck]), bridges)
+  expect is_stopped(job_for(letter_o().without(speck)), bridges)
 }
