@@ -41,6 +41,11 @@ fn complain(exit_code: u8, message: Str) -> u8 {
 fn warn(message: Str) { io.print_error("{program}: {message}") }
 
 fn main() -> u8 {
+  // A script may send the output to the cutter on the strength of the exit code alone.
+  claim if result == 0 {
+    every Plan.new(_) returned planned { not planned.statuses().has(:unsupported) }
+  }
+
   options = cli.read<Options>(program) catch e { return cli.report(e) }
   source = io.reader_or_stdin(options.job?.path()).read_all() catch e {
     return complain(exit_bad_input, "{e}")

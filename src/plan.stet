@@ -18,13 +18,14 @@ pub type Status = supported | no_second_bridge | unsupported
 
 pub data Areas { before: Fraction, after: Fraction, lost: Fraction }
 
-pub data Plan {
-  islands: List<Island>,
+// Other modules can only get one from `Plan.new`, so whatever they print has passed its checks.
+pub type Plan {
+  pub readonly islands: List<Island>,
+  pub readonly bridges: List<Placed>,
+  pub readonly revised: Region,
+  pub readonly areas: Areas,
   supports: List<Support>,   // There's one for each piece.
   lacking_second: Set<Int>,  // These are the large islands that hang by one bridge.
-  bridges: List<Placed>,
-  revised: Region,
-  areas: Areas,
 }
 
 // A corridor, and the best bridge across it.
@@ -121,7 +122,11 @@ pub fn Plan.status(self, piece: Int) -> Status {
 }
 
 // There's one for each island.
-pub fn Plan.statuses(self) -> List<Status> { List.filled_by(@islands.size, i => @status(i + 1)) }
+pub fn Plan.statuses(self) -> List<Status> {
+  claim result.size == @islands.size and every i, status in result { status == @status(i + 1) }
+
+  List.filled_by(@islands.size, i => @status(i + 1))
+}
 
 pub fn Plan.unsupported_outlines(self) -> List<Ring> {
   claim every outline in result {
