@@ -69,6 +69,7 @@ pub fn all_land(bridges: [Bridge], stencil: Stencil) -> Bool {
 }
 
 // The outline has to be closed, and be made of the bridge's sides and two ends that join them.
+// The end that leaves the low side comes first.
 fn lands(bridge: Bridge, stencil: Stencil, walls: Walls) -> Bool {
   claim if result { has_full_contact(bridge, stencil) }
 
@@ -82,8 +83,7 @@ fn lands(bridge: Bridge, stencil: Stencil, walls: Walls) -> Bool {
 
   // Counterclockwise, a right end heads up, and a lower end heads right.
   (rising, falling) = if direction is :horizontal { (pieces.1, pieces.0) } else { pieces }
-  (one, other) = (ends[..last + 1], ends[last + 1..])
-  (up, down) = if is_at(direction, one[0].from, band.low) { (one, other) } else { (other, one) }
+  (up, down) = (ends[..last + 1], ends[last + 1..])
   is_joined(outline)
     and outline[outline.size - 1].to == outline[0].from
     and crosses(up, direction, band.low, band.high)
