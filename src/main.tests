@@ -72,6 +72,15 @@ test "the preview marks bridges and unsupported islands" with scenarios {
   })
 }
 
+test "the preview shows every protected detail" with scenarios {
+  details =
+    `"protected": [{"outline": [[0,0],[1,0],[0,1]]}, {"outline": [[5,1],[6,1],[5,2]]}], "openings"`
+  with_tool(() => {
+    expect run_command("-f preview", input: letter_o.replace(`"openings"`, details)).stdout
+      .contains("'#2a9d5c' opacity='0.4' d='M0,0 L1,0 L0,-1 Z M5,-1 L6,-1 L5,-2 Z'")
+  })
+}
+
 test "every format takes a job with no openings" with scenarios {
   format = each(Format.all)
   with_tool(() => {
@@ -86,6 +95,18 @@ test "an unsupported island is named on both streams, and in the exit code" with
     line = "island 1 in O at (3, 6), area 162: UNSUPPORTED\n"
     expect result.exit_code == 1 and result.stdout.contains(line)
     expect result.stderr == "stencil-bridges: {line}"
+  })
+}
+
+test "a warning names the letter that its island is in" with scenarios {
+  word = [
+    `{"bridge_width": 3, "openings": [`,
+    `{"name": "O", "outline": [[0,0],[9,0],[9,9],[0,9]], "holes": [[[2,2],[7,2],[7,7],[2,7]]]},`,
+    `{"name": "A", "outline": [[10,0],[20,0],[15,9]], "holes": [[[14,3],[16,3],[15,5]]]}]}`,
+  ].join("")
+  with_tool(() => {
+    expect run_command("", input: word).stderr
+      == "stencil-bridges: island 2 in A at (14, 3), area 2: UNSUPPORTED\n"
   })
 }
 

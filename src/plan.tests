@@ -29,6 +29,14 @@ test "an island is tied across its narrowest gap" {
   expect Stencil(plan.revised).islands.is_empty()
 }
 
+test "of equally short bridges, the one with the most room is chosen" {
+  tall = Plan(job_for(box(0, 0, 20, 30).without(box(3, 3, 17, 27))))
+  wide = Plan(job_for(box(0, 0, 30, 20).without(box(3, 3, 27, 17))))
+  middle = Span { low: 14, high: 16 }
+  expect (tall.bridges + wide.bridges).map(placed => (placed.bridge.direction, placed.bridge.band))
+    == [(Direction.horizontal, middle), (Direction.vertical, middle)]
+}
+
 test "a detail sends the bridge elsewhere, or leaves the island unsupported" {
   expect ties(Plan(job_for(letter_o(), [box(1, 0, 2, 30)]))) == [(1, 0, 5)]
   plan = Plan(job_for(letter_o(), [box(0, 0, 20, 30)]))
