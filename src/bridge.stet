@@ -91,11 +91,11 @@ pub fn shortest(
   var room = try find_room(corridor, width, max_length, blocked)
   var length = max_length, too_short = 0
   while length - too_short > 1 {
-    invariant 0 <= too_short < length <= max_length
     invariant every band: Span {
       if room.includes(band) { is_free(corridor, band, length, blocked) }
     }
 
+    // The search has ruled out every place at this length.
     invariant every band: Span {
       if too_short > 0 and band.high - band.low == width {
         not is_free(corridor, band, too_short, blocked)

@@ -125,6 +125,8 @@ fn crosses(end: [Edge], direction: Direction, from: Int, to: Int) -> Bool {
     }
   } by {
     compares_like_its_side(direction, start, from, point)
+
+    // The finish is on the other side of the point.
     compares_like_its_side(direction, finish, to, point)
     skips_no_height(end, direction, point)
   }

@@ -168,9 +168,7 @@ fn candidates_in(job: Job, take corridors: List<Corridor>) -> List<Candidate> {
   claim every across in old corridors { is_offered(job, across, result) }
 
   var candidates = List<Candidate>()
-  for at, across in take corridors {
-    invariant every done in (old corridors)[..at] { is_offered(job, done, candidates) }
-
+  for across in take corridors {
     best = bridge.shortest(across, job.bridge_width, job.max_bridge_length) else continue
     candidates.push(Candidate { corridor: across, bridge: best })
   }

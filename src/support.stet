@@ -135,13 +135,13 @@ pub fn loop_closed_by(supports: [Support], link: Link) -> List<Size> {
 
   var islands = List<Size>(), deeper = link.0, other = link.1
   while deeper != other {
+    // The first step shows that both ends are held, since it would panic otherwise.
     invariant if islands.is_empty() {
       deeper == link.0 and other == link.1
     } else {
       backs_up(supports, link, islands[0])
     }
 
-    invariant every island in islands { backs_up(supports, link, island) }
     invariant every island: Size {
       if hangs_from(supports, deeper, island) != hangs_from(supports, other, island) {
         hangs_from(supports, link.0, island) != hangs_from(supports, link.1, island)

@@ -29,6 +29,7 @@ proof fn grows_one_way(base: Int, slope: Int, y: Int, w: Int, other_y: Int, othe
       and is_over(base, slope, other_y, other_w) == ((slope > 0) == (rise > 0))
   }
 
+  // Between the two heights, the excess changes by the slope times the rise.
   prove (base * other_w + slope * other_y) * w - (base * w + slope * y) * other_w == slope * rise
 }
 
@@ -54,23 +55,17 @@ proof fn is_apart_where_solved(
 
   is_apart_if_over(left, right, distance, base, slope, bottom.y, bottom.w)
   is_apart_if_over(left, right, distance, base, slope, top.y, top.w)
-  is_apart_if_over(left, right, distance, base, slope, band.low, 1)
-  is_apart_if_over(left, right, distance, base, slope, band.high, 1)
 
   grows_one_way(base, slope, bottom.y, bottom.w, top.y, top.w)
   grows_one_way(base, slope, bottom.y, bottom.w, band.low, 1)
   grows_one_way(base, slope, bottom.y, bottom.w, band.high, 1)
-  grows_one_way(base, slope, band.low, 1, band.high, 1)
   grows_one_way(base, slope, band.low, 1, top.y, top.w)
   grows_one_way(base, slope, band.high, 1, top.y, top.w)
 
-  prove (band.high > bottom.y.floor_div(bottom.w)) == (band.high * bottom.w > bottom.y) by {
-    bounds.rounds_down(bottom.y, bottom.w, band.high)
-  }
+  // Each rounded end of the span compares with a side of the band as the exact end does.
+  prove (band.high > bottom.y.floor_div(bottom.w)) == (band.high * bottom.w > bottom.y)
 
-  prove (band.low < -(-top.y).floor_div(top.w)) == (band.low * top.w < top.y) by {
-    bounds.rounds_down(-top.y, top.w, -band.low)
-  }
+  prove (band.low < -(-top.y).floor_div(top.w)) == (band.low * top.w < top.y)
 
   prove if slope > 0 {
     (band.high > (-base).floor_div(slope)) == is_over(base, slope, band.high, 1)
@@ -83,7 +78,4 @@ proof fn is_apart_where_solved(
   } by {
     bounds.rounds_down(base, slope, -band.low)
   }
-
-  prove if at_top and not at_bottom { slope > 0 }
-  prove if at_bottom and not at_top { slope < 0 }
 }
