@@ -5,6 +5,7 @@
 - **How large is a "large" island?** The job can say. If it doesn't, it's the area of a square ten bridge widths across.
 - **Where is the frame?** The spec gives no sheet size, so the frame is all the material around the openings, without end.
 - **How large may a coordinate be?** The spec gives no limit. Here it's ±10,000,000, so that exact crossings fit in 128 bits.
+- **What does a tear take with it?** Rule 6 supposes that one bridge tears and the others stay whole. Bridges may cross, and a tear right at a crossing would cut two.
 
 ## Rules that must always hold
 1. Nothing falls out unannounced: every island is tied to the frame, or is named as unsupported.

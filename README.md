@@ -40,19 +40,29 @@ Cutting outlines go counterclockwise around what's open, and clockwise around an
 
 ## What's proved, checked and tested
 
-**Proved**
-- Every island that was found has a chain of the plan's bridges to the frame, or is marked unsupported.
-- The step that chooses among candidate bridges gives up no island that a chain of them could reach.
-- The widest room between blocked stretches is found, and overlaps none of them.
+The proofs start from the islands and the corridors that the program finds. A corridor is an open stretch between two pieces, with no detail in it. Finding those is only tested.
+
+**Proved,** for every run that gives a plan
+- Every island has a chain of the plan's bridges to the frame, or is marked unsupported. If any is marked, the command doesn't exit with 0.
+- No island is marked unsupported while a corridor has room for a bridge from it to the frame, or to an island that's held.
+- In each corridor, however its walls slant, a bridge is found if one fits, and none that's a unit shorter would fit.
+- Every bridge is placed between sides that are `bridge_width` apart, and its length is at most `max_bridge_length`.
+- A large island that gets no warning has another route to the frame, through a second bridge. That the second lies apart from the first is only tested, and so is that a warning is deserved.
 - Lines are crossed exactly, with no rounding or overflow.
 
-**Checked on every run,** before anything is printed
+Those proofs are about where a bridge is placed and which pieces it's between. Its outline is left to the checks below.
+
+**Checked on every run.** It's proved that no plan skips these. If one fails, the command prints no plan and exits with 101. That they never do fail is only tested.
+- The revised outlines free no piece but the islands that are marked unsupported.
+- Both ends of each bridge lie on the borders of its two pieces, across its full width.
 - The old and new open areas differ by exactly the material added.
 - No bridge covers any of a protected detail.
 
 **Only tested**
-- Finding the islands and the candidate bridges, and that a bridge meets its two pieces across its full width.
-- That no set of first bridges is shorter in total, and that a second bridge holds if the first tears.
-- The outlines, the geometry that the checks above rely on, and the printing.
+- Reading the job, and finding the islands and the corridors.
+- That no set of first bridges is shorter in total.
+- That a second bridge is placed if one fits, as far from the first and then as short as it can be.
+- The outlines, and the geometry that the checks rely on.
+- The printing, including that the SVGs and the report are the exact plan rounded to thousandths. The checks run before that rounding.
 
-src/model.tests compares plans with a search of every square on a grid, and test/slanted.py checks slanted, tangled jobs with exact geometry of its own.
+src/model.tests compares plans with a search of every square on a grid. test/slanted.py, which needs python3, checks leaning letters and tangled polygons in all four formats, with exact geometry and a search for bridges of its own. Where a corridor has more than 64 places for a bridge, that search tries enough to find the shortest, but could miss room for a second.
