@@ -94,6 +94,26 @@ test "one second bridge serves a whole chain of large islands" {
   expect plan.statuses() == [Status.supported, :supported]
 }
 
+// The first island is tied down by its foot. The second hangs from the side of that foot, at this
+// height, and has a second bridge to the frame on the right.
+fn plan_for_neighbors(height: Int, max_bridge_length: Int) -> Plan {
+  first = polygon([(97, 1), (99, 1), (99, 6), (80, 60), (40, 20)])
+  second = polygon([(101, height), (120, 50), (197, 50), (197, 60), (110, 60), (101, height + 2)])
+  open = box(0, 0, 200, 100).without(Region.union([first, second]))
+  Plan(Job { ..job_for(open), large_island_area: 400, max_bridge_length })
+}
+
+test "a neighbor's bridge beside the first doesn't stand in for a second on the far side" {
+  plan = plan_for_neighbors(each(1, 4), 1000)
+  expect plan.bridges.filter(placed => placed.is_second).map(placed => placed.island) == [2, 1]
+  expect plan.statuses() == [Status.supported, :supported]
+}
+
+test "if no second bridge fits, a neighbor's will do unless it touches the first" {
+  expect plan_for_neighbors(2, 3).statuses() == [Status.supported, :supported]
+  expect plan_for_neighbors(1, 3).statuses() == [Status.no_second_bridge, :supported]
+}
+
 fn is_stopped(job: Job, bridges: [Placed]) -> Bool {
   tasks.isolated(() => { _ = revise(job, bridges) }) catch _ { return true }
   false
