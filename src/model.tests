@@ -131,6 +131,13 @@ fn reach(joins: [Join]) -> (Set<Int>, Int) {
 
 test "a plan agrees with a search of every square" (seed: u64) { compare_with_model(seed) }
 
+test "they agree where many islands share an opening, and hang from one another" (seed: u64) {
+  var rng = random.new(seed)
+  var open = Set.of(squares_in(Bounds { left: 1, bottom: 1, right: side - 1, top: side - 1 }))
+  for _ in 0..12 { open = open.difference(random_patch(edit rng, 3)) }
+  compare_openings(edit rng, open, max_width: 1)
+}
+
 test "they agree where another opening splits a wall at a corner" {
   compare_with_model(15483932293388579965)
 }
@@ -139,7 +146,7 @@ test "they agree where a second bridge only fits beside a step in the first" {
   compare_with_model(7730256952472075186)
 }
 
-// The joins that could be an island's second bridge, and are as far from its first as they can be.
+// The joins that are furthest from an island's first bridge. None is within a unit of it.
 fn best_spaced(joins: [Join], island: [Square], first: Join) -> List<Join> {
   (extent, taken) = (box_around(island), box_around(first.squares.keys()))
   for parts in [2, 4, 8, 16] {
@@ -169,14 +176,29 @@ fn join_of(placed: Placed) -> Join {
   Join { a, b, length: placed.bridge.length, squares: squares_inside(placed.bridge.outline) }
 }
 
+// The other bridges on an island that lead to the frame, by first bridges and one second bridge.
+fn backups_of(plan: Plan, piece: Int) -> List<Join> {
+  firsts = plan.bridges.filter(each => each.island != piece and not each.is_second).map(join_of)
+  plan.bridges.filter(each => each.is_second).flat_map(second => {
+    route = firsts + [join_of(second)]
+    anchors = reach(route.filter(join => join.a != piece and join.b != piece)).0
+    route.filter(join => join.ties(piece, anchors))
+  })
+}
+
 fn compare_with_model(seed: u64) {
-  var rng = random.new(seed), open = Set<Square>(), protected = Set<Square>()
+  var rng = random.new(seed), open = Set<Square>()
   for _ in 0..10 { open.add_all(random_patch(edit rng, side - 2)) }
   for _ in 0..rng.below(12) { open = open.difference(random_patch(edit rng, 4)) }
   for _ in 0..rng.below(6) { open.add_all(random_patch(edit rng, 2)) }
+  compare_openings(edit rng, open, max_width: 3)
+}
+
+fn compare_openings(edit rng: random.Rng, open: Set<Square>, max_width: Int) {
+  var protected = Set<Square>()
   for _ in 0..rng.below(6) { protected.add_all(random_patch(edit rng, 5)) }
   job = Job {
-    bridge_width: 1 + rng.below(3),
+    bridge_width: 1 + rng.below(max_width),
     max_bridge_length: 1 + rng.below(8),
     large_island_area: rng.below(10),
     open: region_of(open),
@@ -206,7 +228,6 @@ fn compare_with_model(seed: u64) {
       plan.bridges.find_where(each => each.island == piece and not each.is_second) else continue
     survives_tear = reach(placed[..first] + placed[first + 1..]).0.has(piece)
     is_large = area >= job.large_island_area
-    expect (plan.status(piece) is :no_second_bridge) == (is_large and not survives_tear)
 
     // These are the pieces that don't hang from this one.
     anchors =
@@ -214,7 +235,15 @@ fn compare_with_model(seed: u64) {
     squares = pieces.keys().filter(square => pieces.get(square) == piece)
     choices =
       best_spaced(possible.filter(join => join.ties(piece, anchors)), squares, placed[first])
+    backups = best_spaced(backups_of(plan, piece), squares, placed[first])
+    expect (plan.status(piece) is :no_second_bridge) == (is_large and backups.is_empty())
     if plan.status(piece) is :no_second_bridge { expect choices.is_empty() }
+
+    // Whichever bridge is its second support, no new one could be further from its first.
+    if is_large and plan.status(piece) is :supported {
+      expect survives_tear
+      expect best_spaced(backups + choices, squares, placed[first]).any(join => backups.has(join))
+    }
 
     second = plan.bridges.find_where(each => each.island == piece and each.is_second) else continue
     expect is_large and survives_tear

@@ -21,6 +21,10 @@ def islands_with(plan, status):
     return {island["number"] for island in plan["islands"] if island["status"] == status}
 
 
+def large_islands(job, plan):
+    return {i["number"] for i in plan["islands"] if Fraction(i["area"]) >= job["large_island_area"]}
+
+
 def check_islands(plan, sheet):
     numbers = range(1, max(sheet.pieces.values()) + 1)
     found = [(n, area(cell for cell in sheet.solid if sheet.pieces[cell] == n)) for n in numbers]
@@ -56,7 +60,7 @@ def check_outlines(plan, sheet):
 def check_what_falls(job, plan, sheet):
     """Floods the material, and so takes no bridge's word for which pieces it joins."""
     assert sheet.fallen(plan["bridges"]) <= islands_with(plan, "unsupported"), "an island falls out"
-    large = {i["number"] for i in plan["islands"] if Fraction(i["area"]) >= job["large_island_area"]}
+    large = large_islands(job, plan)
     doubled = {bridge["island"] for bridge in plan["bridges"] if bridge["is_second"]}
     assert islands_with(plan, "no_second_bridge") <= large, "a small island needs no warning"
     assert doubled <= large & islands_with(plan, "supported"), "a needless second bridge"
@@ -100,21 +104,46 @@ def spacings(island_cells, first):
     yield [list(edge) for edge in edges(first)], 1, 1
 
 
-def check_second_bridge(plan, first, possible, sheet):
+def backups_of(plan, first):
+    """The other bridges on an island that lead to the frame, by first bridges and one second bridge."""
+    for second in (bridge for bridge in plan["bridges"] if bridge["is_second"]):
+        route = [bridge for bridge in first_bridges(plan) if bridge is not first] + [second]
+        on_island = [b for b in route if first["island"] in (b["island"], b["to"])]
+        anchors, _ = reach(links_of(bridge for bridge in route if bridge not in on_island))
+        yield from (b for b in on_island if {b["island"], b["to"]} & anchors)
+
+
+def sides_of(bridge, sheet):
+    return [list(edge) for edge in edges(sheet.read(bridge["outline"]))]
+
+
+def check_spacing(backups, choices, ladder):
+    for spacing in ladder:
+        if any(is_apart(sides, *spacing) for sides in backups):
+            return
+        assert not any(is_apart(b.parts, *spacing) for b in choices), "supports could be further apart"
+    raise AssertionError("a large island is held at just one spot, with no warning")
+
+
+def check_second_bridge(job, plan, first, possible, sheet):
     island = first["island"]
     seconds = [b for b in plan["bridges"] if b["is_second"] and b["island"] == island]
     anchors, _ = reach(links_of(bridge for bridge in first_bridges(plan) if bridge is not first))
     choices = [bridge for bridge in possible if island in bridge.pieces and bridge.pieces & anchors]
     cells = [cell for cell in sheet.solid if sheet.pieces[cell] == island]
     ladder = list(spacings(cells, sheet.read(first["outline"])))
+    backups = [sides_of(bridge, sheet) for bridge in backups_of(plan, first)]
     if island in islands_with(plan, "no_second_bridge"):
         assert not any(is_apart(b.parts, *ladder[-1]) for b in choices), "a second bridge does fit"
+        assert not any(is_apart(sides, *ladder[-1]) for sides in backups), "a needless warning"
+    elif island in large_islands(job, plan):
+        check_spacing(backups, choices, ladder)
     if not seconds:
         return
 
     [second] = seconds
     assert second["to"] in anchors, "a second bridge leads to an island that hangs from its own"
-    sides = [list(edge) for edge in edges(sheet.read(second["outline"]))]
+    sides = sides_of(second, sheet)
     for spacing in ladder:
         lengths = [bridge.length for bridge in choices if is_apart(bridge.parts, *spacing)]
         if is_apart(sides, *spacing):
@@ -135,7 +164,7 @@ def check_plan(job, plan, sheets, possible):
     possible = [bridge for bridge in possible if bridge.length <= job.get("max_bridge_length", math.inf)]
     check_first_bridges(plan, possible)
     for first in first_bridges(plan):
-        check_second_bridge(plan, first, possible, sheets["horizontal"])
+        check_second_bridge(job, plan, first, possible, sheets["horizontal"])
 
 
 def tangled_job(rng):
@@ -191,6 +220,22 @@ def lettering_job(rng):
     }
 
 
+def crowded_job(rng):
+    """Large islands that share one opening, and so hang from one another."""
+
+    def triangle():
+        x, y = rng.randint(0, 8), rng.randint(0, 8)
+        return [[x, y + rng.randint(0, 3)], [x + 4, y + rng.randint(0, 3)], [x + rng.randint(0, 4), y + 4]]
+
+    square = [[0, 0], [12, 0], [12, 12], [0, 12]]
+    return {
+        "bridge_width": rng.randint(1, 2),
+        "large_island_area": 3,
+        "openings": [{"outline": square, "holes": [triangle() for _ in range(4)]}],
+        "protected": [],
+    }
+
+
 def run(job, output_format):
     command = [os.environ["PROGRAM"], "--format", output_format]
     return subprocess.run(command, input=json.dumps(job), capture_output=True, text=True)
@@ -216,10 +261,10 @@ def check_job(job, possible):
         raise
 
 
-def plans_for(seed):
+def plans_for(draw_job, seed):
     """Checks a job with no limit on length, and then with one at or just under a bridge's."""
-    rng = random.Random(seed // 2)
-    job = lettering_job(rng) if seed % 2 else tangled_job(rng)
+    rng = random.Random(seed)
+    job = draw_job(rng)
     possible = possible_bridges(job)
     plans = [check_job(job, possible)]
     if bridges := plans[0]["bridges"]:
@@ -229,9 +274,11 @@ def plans_for(seed):
 
 
 def main(job_count):
+    draws = [(lettering_job if n % 2 else tangled_job, n // 2) for n in [*range(job_count), *KEPT_SEEDS]]
+    draws += [(crowded_job, seed) for seed in range(job_count // 4)]
     seen = Counter()
-    for seed in [*range(job_count), *KEPT_SEEDS]:
-        for plan in plans_for(seed):
+    for draw_job, seed in draws:
+        for plan in plans_for(draw_job, seed):
             seen.update(island["status"] for island in plan["islands"])
             seen.update("second" if bridge["is_second"] else "first" for bridge in plan["bridges"])
     print(dict(seen))
