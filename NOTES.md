@@ -13,7 +13,7 @@
 3. A bridge meets solid material across its full width at both ends.
 4. A bridge never covers any of a protected detail.
 5. The old and new open areas differ by exactly the material added.
-6. A second bridge is a real second support: the island stays in if its first bridge tears.
+6. A large island with no warning has a real second support: another bridge on it, clear of its first, that keeps it in if the first tears.
 
 ## Other rules
 - Material that's held only by a corner is an island.
@@ -25,6 +25,7 @@
 - An island may hang from other islands. Islands that can't reach the frame get no bridges, even to each other.
 - An island that only lies against the side of another's bridge is still named as unsupported.
 - A horizontal and a vertical bridge may cross, and the area that they share counts once.
-- A second bridge never leads to an island that hangs from the one it's for. It's left out if another island's second bridge already gives that support.
+- A second bridge never leads to an island that hangs from the one it's for.
 - A second bridge keeps half the island's width or height from the box around the first if it can, or else a quarter, and so on down to one unit. Failing that, it keeps one unit, along x or y, from the first bridge itself. The first isn't moved to make room.
-- A large island with no room for a second bridge gets a warning, and the exit code stays 0.
+- A neighbor's bridge stands in for an island's second if it leads to the frame another way, and keeps the widest of those spacings that a new bridge could. Two second bridges across the same corridor keep a unit apart.
+- A large island with no room for a second bridge, and none to stand in, gets a warning, and the exit code stays 0.

@@ -47,7 +47,7 @@ The proofs start from the islands and the corridors that the program finds. A co
 - No island is marked unsupported while a corridor has room for a bridge from it to the frame, or to an island that's held.
 - In each corridor, however its walls slant, a bridge is found if one fits, and none that's a unit shorter would fit.
 - Every bridge is placed between sides that are `bridge_width` apart, and its length is at most `max_bridge_length`.
-- A large island that gets no warning has another route to the frame, through a second bridge. That the second lies apart from the first is only tested, and so is that a warning is deserved.
+- A large island that gets no warning has another route to the frame, through a second bridge, which may be a neighbor's. That the route leaves the island apart from its first bridge is only tested, and so is that a warning is deserved.
 - Lines are crossed exactly, with no rounding or overflow.
 
 Those proofs are about where a bridge is placed and which pieces it's between. Its outline is left to the checks below.
@@ -61,8 +61,8 @@ Those proofs are about where a bridge is placed and which pieces it's between. I
 **Only tested**
 - Reading the job, and finding the islands and the corridors.
 - That no set of first bridges is shorter in total.
-- That a second bridge is placed if one fits, as far from the first and then as short as it can be.
+- That a second bridge is placed if one fits, as far from the first and then as short as it can be, unless a neighbor's bridge does as well.
 - The outlines, and the geometry that the checks rely on.
 - The printing, including that the SVGs and the report are the exact plan rounded to thousandths. The checks run before that rounding.
 
-src/model.tests compares plans with a search of every square on a grid. test/slanted.py, which needs python3, checks leaning letters and tangled polygons in all four formats, with exact geometry and a search for bridges of its own. Where a corridor has more than 64 places for a bridge, that search tries enough to find the shortest, but could miss room for a second.
+src/model.tests compares plans with a search of every square on a grid. test/slanted.py, which needs python3, checks leaning letters, tangled polygons and crowded openings in all four formats, with exact geometry and a search for bridges of its own. Where a corridor has more than 64 places for a bridge, that search tries enough to find the shortest, but could miss room for a second.

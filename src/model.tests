@@ -155,7 +155,11 @@ fn best_spaced(joins: [Join], island: [Square], first: Join) -> List<Join> {
     if not apart.is_empty() { return apart }
   }
 
-  clear_of(joins, first.squares.keys().flat_map(one => squares_in(box_around([one]).grown(1, 1))))
+  clear_of(joins, squares_near(first))
+}
+
+fn squares_near(join: Join) -> List<Square> {
+  join.squares.keys().flat_map(one => squares_in(box_around([one]).grown(1, 1)))
 }
 
 fn clear_of(joins: [Join], squares: [Square]) -> List<Join> {
@@ -174,6 +178,15 @@ fn Join.ties(self, piece: Int, anchors: Set<Int>) -> Bool {
 fn join_of(placed: Placed) -> Join {
   (a, b) = placed.bridge.pieces
   Join { a, b, length: placed.bridge.length, squares: squares_inside(placed.bridge.outline) }
+}
+
+// The joins that could be an island's second bridge. It needn't go beside a neighbor's second
+// bridge that already ties it to an anchor.
+fn open_choices(plan: Plan, possible: [Join], piece: Int, anchors: Set<Int>) -> List<Join> {
+  seconds = plan.bridges.filter(each => each.is_second and join_of(each).ties(piece, anchors))
+  taken = seconds.filter(each => each.island != piece).flat_map(each => squares_near(join_of(each)))
+  own = seconds.filter(each => each.island == piece).map(join_of)
+  clear_of(possible.filter(join => join.ties(piece, anchors)), taken) + own
 }
 
 // The other bridges on an island that lead to the frame, by first bridges and one second bridge.
@@ -233,8 +246,7 @@ fn compare_openings(edit rng: random.Rng, open: Set<Square>, max_width: Int) {
     anchors =
       reach(plan.bridges.filter(each => each.island != piece and not each.is_second).map(join_of)).0
     squares = pieces.keys().filter(square => pieces.get(square) == piece)
-    choices =
-      best_spaced(possible.filter(join => join.ties(piece, anchors)), squares, placed[first])
+    choices = best_spaced(open_choices(plan, possible, piece, anchors), squares, placed[first])
     backups = best_spaced(backups_of(plan, piece), squares, placed[first])
     expect (plan.status(piece) is :no_second_bridge) == (is_large and backups.is_empty())
     if plan.status(piece) is :no_second_bridge { expect choices.is_empty() }

@@ -1,12 +1,11 @@
 // Turns a job into bridges and revised outlines.
-import ./bounds { Bounds }
 import ./bridge { Bridge }
-import ./clearance
 import ./contact
 import ./corridor { Corridor, Direction }
 import ./fraction { Fraction }
 import ./job { Job }
 import ./region { Region, Ring }
+import ./spacing { Spacing }
 import ./spans { Span }
 import ./stencil { Island, Stencil, frame, frees_only }
 import ./support { Link, Support, Tie }
@@ -25,7 +24,7 @@ pub type Plan {
   pub readonly revised: Region,
   pub readonly areas: Areas,
   supports: List<Support>,   // There's one for each piece.
-  lacking_second: Set<Int>,  // These are the large islands that hang by one bridge.
+  lacking_second: Set<Int>,  // These are the large islands that are held at one spot.
 }
 
 // A corridor, and the best bridge across it.
@@ -202,8 +201,12 @@ fn first_bridges(candidates: [Candidate], supports: [Support]) -> List<Placed> {
   bridges
 }
 
-// Gives each large island a route to the frame that doesn't use its first bridge. Returns the new
-// bridges, and the large islands that are left without one.
+// A bridge on an island that starts another route to the frame. It may have been placed for a
+// neighbor. It crosses the corridor of the candidate whose number is `link`.
+type Backup { link: Size, band: Span }
+
+// Gives each large island a backup, as far from its first bridge as it can be. Returns the new
+// bridges, and the large islands that are left with no backup that's clear of their first.
 fn second_bridges(
   job: Job,
   stencil: Stencil,
@@ -218,71 +221,89 @@ fn second_bridges(
     }
   }
 
-  var large = List<(Size, Tie)>(), lacking = Set<Int>()
+  var large = List<(Size, Tie)>()
   for island, held in supports {
     invariant every i, each in stencil.islands {
       if i + 1 < island and supports[i + 1] is :tied(_) and job.is_large(each) {
-        lacking.has(i + 1)
+        any entry in large { entry.0 == i + 1 }
       }
     }
 
-    if held is :tied(tie) and job.is_large(stencil.island(island)) {
-      large.push((island, tie))
-      lacking.add(island)
-    }
+    if held is :tied(tie) and job.is_large(stencil.island(island)) { large.push((island, tie)) }
   }
 
   links = links_of(candidates)
   links_at = support.links_by_piece(supports.size, links)
-  var bridges = List<Placed>()
-  spec needy = lacking
+  var bridges = List<Placed>(), backups = List.filled(supports.size, List<Backup>())
 
   // The furthest islands go first, since one's second bridge may also serve those it hangs from.
   for (island, tie) in large.sorted_by(((_, each)) => -each.depth) {
-    invariant every piece in needy {
-      lacking.has(piece) or survives_tear(bridges, supports, piece)
+    invariant every piece, found in backups {
+      found.is_empty() or survives_tear(bridges, supports, piece)
     }
 
-    if not lacking.has(island) { continue }
-    choices = links_at[island]
-      .filter(link => support.loop_closed_by(supports, links[link]).has(island))
-      .map(link => candidates[link].corridor)
-    first = candidates[tie.link].bridge
-    second = second_bridge(job, stencil.island(island), first, choices) else continue
-    for piece in support.loop_closed_by(supports, second.pieces) { lacking.swap_remove(piece) }
+    spacings = spacing.widest_first(stencil.island(island), candidates[tie.link].bridge)
+    wider = spacings[..find_kept(spacings, backups[island], candidates) else spacings.size]
+    if wider.is_empty() { continue }
+
+    choices = links_at[island].filter(
+      link => support.loop_closed_by(supports, links[link]).any(detour => detour.island == island)
+    )
+    (link, second) = second_bridge(job, candidates, choices, wider, backups[island]) else continue
     bridges.push(Placed { bridge: second, island, is_second: true })
+    for detour in support.loop_closed_by(supports, second.pieces) {
+      backups[detour.island].push_unique(match detour.through {
+        some(first) => Backup { link: first, band: candidates[first].bridge.band }
+        none => Backup { link, band: second.band }
+      })
+    }
+  }
+
+  var lacking = Set<Int>()
+  for at, (island, tie) in large {
+    invariant every entry in large[..at] {
+      lacking.has(entry.0) or survives_tear(bridges, supports, entry.0)
+    }
+
+    spacings = spacing.widest_first(stencil.island(island), candidates[tie.link].bridge)
+    if find_kept(spacings, backups[island], candidates) is none { lacking.add(island) }
   }
 
   (bridges, lacking)
 }
 
-// A second bridge next to the first would leave the island free to twist. So this keeps them apart
-// by half the island's width or height if it can, or else by a quarter, and so on down to one unit.
-fn second_bridge(job: Job, island: Island, first: Bridge, choices: [Corridor]) -> Bridge? {
-  claim if result is some(second) { has_right_size(job, second) }
+// The position of the first spacing that any of the backups keeps.
+fn find_kept(spacings: [Spacing], backups: [Backup], candidates: [Candidate]) -> Int? {
+  claim if backups.is_empty() { result is none }
 
-  extent = Bounds.around(island.outline)
-  var x = extent.width(), y = extent.height()
-  loop {
-    x = x.ceil_div(2)
-    y = y.ceil_div(2)
-    avoided = Bounds.around(first.outline).grown(x, y)
-    found = best_bridge(job, choices, across => bridge.where_overlapping(across, avoided))
-    if found is not none { return found }
-    if x == 1 and y == 1 { break }
-  }
-
-  // If the first bridge's ends slant or step, there may still be room in a corner of its box.
-  best_bridge(job, choices, across => clearance.where_near(across, first.outline))
+  spacings.find_where(
+    apart => backups.any(backup => apart.allows(candidates[backup.link].corridor, backup.band))
+  )
 }
 
-fn best_bridge(job: Job, choices: [Corridor], blocked_in: fn(Corridor) -> List<Span>) -> Bridge? {
-  claim if result is some(second) { has_right_size(job, second) }
+// The best bridge for the first spacing that leaves room for one, and which of the links it takes.
+// It keeps a unit from any backup in the same corridor, so that they don't merge into one.
+fn second_bridge(
+  job: Job,
+  candidates: [Candidate],
+  links: [Size],
+  spacings: [Spacing],
+  backups: [Backup],
+) -> (Size, Bridge)? {
+  claim if result is some((_, second)) { has_right_size(job, second) }
 
-  found = choices.filter_map(
-    across => bridge.shortest(across, job.bridge_width, job.max_bridge_length, blocked_in(across))
-  )
-  found.min_by(second => second.rank())
+  for apart in spacings {
+    found = links.filter_map(link => {
+      across = candidates[link].corridor
+      taken = backups.filter(backup => backup.link == link).map(backup => backup.band.grown(1))
+      blocked = apart.blocked_in(across) + taken
+      (link, try bridge.shortest(across, job.bridge_width, job.max_bridge_length, blocked))
+    })
+
+    if not found.is_empty() { return found.min_by(((_, second)) => second.rank()) }
+  }
+
+  none
 }
 
 fn material_of(bridges: [Placed]) -> Region {

@@ -97,7 +97,7 @@ test "one second bridge serves a whole chain of large islands" {
 // The first island is tied down by its foot. The second hangs from the side of that foot, at this
 // height, and has a second bridge to the frame on the right.
 fn plan_for_neighbors(height: Int, max_bridge_length: Int) -> Plan {
-  first = polygon([(97, 1), (99, 1), (99, 6), (80, 60), (40, 20)])
+  first = polygon([(97, 1), (99, 1), (99, 6), (80, 60), (60, 60)])
   second = polygon([(101, height), (120, 50), (197, 50), (197, 60), (110, 60), (101, height + 2)])
   open = box(0, 0, 200, 100).without(Region.union([first, second]))
   Plan(Job { ..job_for(open), large_island_area: 400, max_bridge_length })
@@ -112,6 +112,13 @@ test "a neighbor's bridge beside the first doesn't stand in for a second on the 
 test "if no second bridge fits, a neighbor's will do unless it touches the first" {
   expect plan_for_neighbors(2, 3).statuses() == [Status.supported, :supported]
   expect plan_for_neighbors(1, 3).statuses() == [Status.no_second_bridge, :supported]
+}
+
+test "two second bridges in one corridor don't merge" {
+  islands = [polygon([(14, 17), (26, 17), (26, 5)]), polygon([(15, 5), (21, 6), (26, 11), (17, 2)])]
+  plan = plan_with_large(1, box(0, 0, 30, 30).without(Region.union(islands)))
+  expect plan.bridges[2..].map(placed => (placed.bridge.direction, placed.bridge.band.low))
+    == [(Direction.vertical, 19), (Direction.vertical, 16)]
 }
 
 fn is_stopped(job: Job, bridges: [Placed]) -> Bool {

@@ -4,6 +4,7 @@
 pub data Span { low: Int, high: Int } where low < high
 
 pub fn Span.width(self) -> Int { @high - @low }
+pub fn Span.grown(self, margin: Size) -> Span { Span { low: @low - margin, high: @high + margin } }
 
 pub spec fn Span.includes(self, other: Span) -> Bool { @low <= other.low and other.high <= @high }
 pub spec fn Span.overlaps(self, other: Span) -> Bool { @low < other.high and other.low < @high }

@@ -127,34 +127,42 @@ pub spec fn backs_up(supports: [Support], link: Link, island: Int) -> Bool {
     and hangs_from(supports, link.0, island) != hangs_from(supports, link.1, island)
 }
 
+// An island on a loop. Its other route to the frame starts with the tie of an island that hangs
+// from it, whose link is `through`, or else with the link that closed the loop.
+pub data Detour { island: Size, through: Size? = none }
+
 // The islands whose ties would form a loop with a new link between two held pieces. Each of them
 // would then stay in if its own tie tore.
-pub fn loop_closed_by(supports: [Support], link: Link) -> List<Size> {
+pub fn loop_closed_by(supports: [Support], link: Link) -> List<Detour> {
   proved require is_tree(supports)
-  claim every island in result { backs_up(supports, link, island) }
+  claim every detour in result { backs_up(supports, link, detour.island) }
 
-  var islands = List<Size>(), deeper = link.0, other = link.1
-  while deeper != other {
+  var detours = List<Detour>()
+  var deeper = Detour { island: link.0 }, other = Detour { island: link.1 }
+  while deeper.island != other.island {
     // The first step shows that both ends are held, since it would panic otherwise.
-    invariant if islands.is_empty() {
-      deeper == link.0 and other == link.1
+    invariant if detours.is_empty() {
+      deeper.island == link.0 and other.island == link.1
     } else {
-      backs_up(supports, link, islands[0])
+      backs_up(supports, link, detours[0].island)
     }
 
     invariant every island: Size {
-      if hangs_from(supports, deeper, island) != hangs_from(supports, other, island) {
+      if hangs_from(supports, deeper.island, island) != hangs_from(supports, other.island, island) {
         hangs_from(supports, link.0, island) != hangs_from(supports, link.1, island)
       }
     }
 
-    if held_depth(supports[deeper]) < held_depth(supports[other]) { swap(edit deeper, edit other) }
-    :tied(tie) = supports[deeper] else panic("only the frame is held with no tie")
-    islands.push(deeper)
-    deeper = tie.parent
+    if held_depth(supports[deeper.island]) < held_depth(supports[other.island]) {
+      swap(edit deeper, edit other)
+    }
+
+    :tied(tie) = supports[deeper.island] else panic("only the frame is held with no tie")
+    detours.push(deeper)
+    deeper = Detour { island: tie.parent, through: tie.link }
   }
 
-  islands
+  detours
 }
 
 fn held_depth(support: Support) -> Int { support.depth() else panic("the piece is held") }

@@ -8,9 +8,15 @@ test "earlier links win, and islands that only reach each other stay unsupported
   ]
 }
 
-test "a loop leaves out the piece that both its ends hang from" {
+fn detours(link: Link) -> List<(Int, Int?)> {
   supports = connect(5, [(0, 1), (1, 2), (1, 3), (3, 4)])
-  expect loop_closed_by(supports, (2, 4)).sorted() == [2, 3, 4]
-  expect loop_closed_by(supports, (1, 2)) == [2]
-  expect loop_closed_by(supports, (0, 2)).sorted() == [1, 2]
+  loop_closed_by(supports, link)
+    .sorted_by(each => each.island)
+    .map(each => (each.island, each.through))
+}
+
+test "a loop leaves out the piece that both its ends hang from" {
+  expect detours((2, 4)) == [(2, none), (3, 3), (4, none)]
+  expect detours((1, 2)) == [(2, none)]
+  expect detours((0, 2)) == [(1, 1), (2, none)]
 }

@@ -1,5 +1,5 @@
 #!/usr/bin/env python3
-"""Checks the built program on slanted lettering and tangled polygons."""
+"""Checks the built program on slanted lettering, tangled polygons and crowded openings."""
 import json
 import math
 import os
@@ -117,6 +117,13 @@ def sides_of(bridge, sheet):
     return [list(edge) for edge in edges(sheet.read(bridge["outline"]))]
 
 
+def open_choices(plan, possible, island, anchors, sheet):
+    """A second bridge needn't go beside a neighbor's that already ties the island to an anchor."""
+    lent = [b for b in plan["bridges"] if b["to"] == island and b["island"] in anchors]
+    taken = [side for bridge in lent for side in sides_of(bridge, sheet)]
+    return [b for b in possible if island in b.pieces and b.pieces & anchors and is_apart(b.parts, taken, 1, 1)]
+
+
 def check_spacing(backups, choices, ladder):
     for spacing in ladder:
         if any(is_apart(sides, *spacing) for sides in backups):
@@ -129,7 +136,7 @@ def check_second_bridge(job, plan, first, possible, sheet):
     island = first["island"]
     seconds = [b for b in plan["bridges"] if b["is_second"] and b["island"] == island]
     anchors, _ = reach(links_of(bridge for bridge in first_bridges(plan) if bridge is not first))
-    choices = [bridge for bridge in possible if island in bridge.pieces and bridge.pieces & anchors]
+    choices = open_choices(plan, possible, island, anchors, sheet)
     cells = [cell for cell in sheet.solid if sheet.pieces[cell] == island]
     ladder = list(spacings(cells, sheet.read(first["outline"])))
     backups = [sides_of(bridge, sheet) for bridge in backups_of(plan, first)]
@@ -157,6 +164,8 @@ def check_plan(job, plan, sheets, possible):
     for sheet in sheets.values():
         check_islands(plan, sheet)
         check_outlines(plan, sheet)
+        parallel = [sheet.inside(b["outline"]) for b in plan["bridges"] if b["direction"] == sheet.direction]
+        assert sum(map(len, parallel)) == len(set().union(*parallel)), "parallel bridges overlap"
     for bridge in plan["bridges"]:
         check_bridge(job, bridge, sheets[bridge["direction"]])
     check_what_falls(job, plan, sheets["horizontal"])
