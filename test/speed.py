@@ -5,6 +5,7 @@ Each crossing can bring a new denominator, so an area may run to a million digit
 for each corner that it cuts is compared with a square lattice's, so as not to depend on the machine.
 """
 import json
+import math
 import os
 import random
 import subprocess
@@ -19,22 +20,56 @@ def lattice(rng, strokes, wobble):
         return [[x + rng.randint(-wobble, wobble), y] for x, y in corners]
 
     places = range(0, strokes * 10_000, 10_000)
-    rings = [stroke(at) for at in places] + [[[y, x] for x, y in stroke(at)] for at in places]
-    return [{"outline": ring} for ring in rings]
+    outlines = [stroke(at) for at in places] + [[[y, x] for x, y in stroke(at)] for at in places]
+    return [{"outline": outline} for outline in outlines]
+
+
+def rings(rng, rows, pitch, radius, corners):
+    """Rings that are each turned at random. They overlap if the pitch is under twice the radius."""
+
+    def circle(x, y, size):
+        start = rng.uniform(0, math.tau)
+        angles = [start + math.tau * i / corners for i in range(corners)]
+        return [[round(x + size * math.cos(a)), round(y + size * math.sin(a))] for a in angles]
+
+    middles = [(x * pitch, y * pitch) for x in range(rows) for y in range(rows)]
+    return [{"outline": circle(x, y, radius), "holes": [circle(x, y, 0.7 * radius)]} for x, y in middles]
+
+
+def within_one_island(rng, rows):
+    """Pairs of triangles that cross. Each pair is a term in the area of the island around them."""
+
+    def triangle(x, y):
+        corners = [(0, 0), (20_000, 0), (10_000, 20_000)]
+        return [[x + dx + rng.randint(0, 6000), y + dy + rng.randint(0, 6000)] for dx, dy in corners]
+
+    def square(margin):
+        low, high = -margin, rows * 30_000 + margin
+        return [[low, low], [high, low], [high, high], [low, high]]
+
+    places = range(0, rows * 30_000, 30_000)
+    shapes = [{"outline": triangle(x, y)} for x in places for y in places for _ in range(2)]
+    return [{"outline": square(2000), "holes": [square(1000)]}, *shapes]
 
 
 def seconds_per_corner(openings):
     job = json.dumps({"bridge_width": 300, "openings": openings})
     started = os.times().children_user
-    output = subprocess.check_output([os.environ["PROGRAM"], "-f", "json"], input=job, text=True)
+    result = subprocess.run([os.environ["PROGRAM"], "-f", "json"], input=job, capture_output=True, text=True)
     seconds = os.times().children_user - started
-    return seconds / sum(map(len, json.loads(output)["outlines"]))
+    plan = json.loads(result.stdout)
+    assert result.returncode == any(island["status"] == "unsupported" for island in plan["islands"])
+    return seconds / sum(map(len, plan["outlines"]))
 
 
 def main():
     rng = random.Random(1)
     usual = seconds_per_corner(lattice(rng, 120, wobble=0))
-    jobs = {"slanted lattice": lattice(rng, 120, wobble=1000)}
+    jobs = {
+        "slanted lattice": lattice(rng, 120, wobble=1000),
+        "overlapping rings": rings(rng, 40, pitch=30_000, radius=20_000, corners=8),
+        "shapes within one island": within_one_island(rng, rows=80),
+    }
     slowdowns = {name: round(seconds_per_corner(job) / usual, 1) for name, job in jobs.items()}
     print(slowdowns)
     assert max(slowdowns.values()) <= MAX_SLOWDOWN, "a slanted job is far slower than a square one"
