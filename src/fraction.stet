@@ -27,6 +27,17 @@ pub fn Fraction.plus(self, other: Fraction) -> Fraction {
   }
 }
 
+// Adds by halves. A running total would get longer with each new denominator, and be divided again
+// for every term.
+pub fn Fraction.sum(terms: [Fraction]) -> Fraction {
+  half = terms.size / 2
+  match terms {
+    [] => Fraction(0)
+    [term] => term
+    else => Fraction.sum(terms[..half]).plus(Fraction.sum(terms[half..]))
+  }
+}
+
 pub fn Fraction.is_at_least(self, whole: Int) -> Bool {
   @numerator.compare(@denominator.mul_int(whole)) >= 0
 }

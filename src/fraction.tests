@@ -4,6 +4,13 @@ test "a sum is in lowest terms" (a: i32, b: Positive, c: i32, d: Positive) {
   expect Fraction(a, b).plus(Fraction(c, d)) == Fraction(a * d + c * b, b * d)
 }
 
+test "a sum by halves equals a running total" (parts: List<(i32, Positive)>) {
+  terms = parts.map(((numerator, denominator)) => Fraction(numerator, denominator))
+  var total = Fraction(0)
+  for term in terms { total = total.plus(term) }
+  expect Fraction.sum(terms) == total
+}
+
 expect Fraction(-14, 6).exact_text() == "-7/3"
 expect Fraction(14, 2).exact_text() == "7"
 expect Fraction(1, 6).plus(Fraction(-1, 6)).exact_text() == "0"

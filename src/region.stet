@@ -43,18 +43,18 @@ pub fn Region.area(self) -> Fraction { enclosed_area(@edges()) }
 // The shoelace formula, by which a counterclockwise path adds area and a clockwise one takes it
 // away.
 pub fn enclosed_area(edges: [Edge]) -> Fraction {
-  var doubled_whole: i128 = 0, rest = Fraction(0)
+  var doubled_whole: i128 = 0, rest = List<Fraction>()
   for edge in edges {
     Edge { from, to, .. } = edge
     if from.w == 1 and to.w == 1 {
       doubled_whole += from.x * to.y - to.x * from.y
     } else {
       cross = product(from.x, to.y).sub(product(to.x, from.y))
-      rest = rest.plus(Fraction.of_integers(cross, product(2 * from.w, to.w)))
+      rest.push(Fraction.of_integers(cross, product(2 * from.w, to.w)))
     }
   }
 
-  rest.plus(Fraction(doubled_whole, 2))
+  Fraction.sum(rest).plus(Fraction(doubled_whole, 2))
 }
 
 fn product(a: i128, b: i128) -> Integer { Integer.from_i128(a).mul(Integer.from_i128(b)) }

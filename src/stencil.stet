@@ -22,19 +22,24 @@ pub type Stencil {
 
 pub fn Stencil.new(take open: Region) -> Stencil {
   ring_pieces = find_ring_pieces(open)
-  var islands = List<Island>()
+  var outlines = List<Ring>(), areas = List<List<Fraction>>()
   for i, ring in open.rings {
     piece = ring_pieces[i]
     if piece == frame { continue }
 
     // An island's outer ring comes before the rings of the openings inside it.
-    area = region.enclosed_area(ring.map(edge => edge.reversed()))
-    if piece > islands.size {
-      islands.push(Island { area, outline: ring })
-    } else {
-      islands[piece - 1].area = islands[piece - 1].area.plus(area)
+    if piece > outlines.size {
+      outlines.push(ring)
+      areas.push([])
     }
+
+    areas[piece - 1].push(region.enclosed_area(ring.map(edge => edge.reversed())))
   }
+
+  islands = List.filled_by(outlines.size, i => Island {
+    area: Fraction.sum(areas[i]),
+    outline: outlines[i],
+  })
 
   Stencil { open, ring_pieces, islands }
 }
