@@ -37,3 +37,10 @@ test "a coordinate is a whole number in range" {
   expect refusal(with_openings("\{\"outline\": [[0,0],[{x},0],[0,4]]}"))
     .starts_with(`"openings[0].outline[1][0]": `)
 }
+
+test "a detail whose hole leaves nothing of it is refused" {
+  triangle = "[[0,0],[4,0],[0,4]]"
+  detail = "\{\"outline\": {triangle}, \"holes\": [{triangle}]}"
+  expect refusal("\{\"bridge_width\": 2, \"openings\": [], \"protected\": [{detail}]}")
+    == `"protected[0].holes": leave nothing of the outline`
+}
