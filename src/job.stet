@@ -57,6 +57,9 @@ fn fill_shapes(shapes: [Shape], field: Str) -> Region {
 }
 
 fn fill_shape(shape: Shape, number: Int, path: Str) -> Region {
+  // No letter or detail is dropped without a word.
+  claim if succeeds { not result.is_empty() }
+
   outline = fill_polygon(shape.outline, number, "{path}.outline")
   holes = Region.union(
     List.filled_by(shape.holes.size, i => fill_polygon(shape.holes[i], number, "{path}.holes[{i}]"))
