@@ -17,7 +17,7 @@
 
 ## Other rules
 - Material that's held only by a corner is an island.
-- A polygon that crosses itself covers all that it winds around. One with no area is refused, and so is a hole that sticks out of its outline.
+- A polygon that crosses itself covers all that it winds around. One with no area is refused, and so are holes that stick out of their outline or leave nothing of it.
 - Islands are numbered by their lowest corners, from bottom to top and then from left to right. An island's area leaves out the openings in it.
 - A bridge's sides are at whole numbers. Its length is the longest line along it, rounded up.
 - Each end of a bridge lies on one unbroken stretch of edge, which may slant, bend or step, but not double back. The material behind it may be of any thickness, but another opening mustn't touch it.

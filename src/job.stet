@@ -70,7 +70,12 @@ fn fill_shape(shape: Shape, number: Int, path: Str) -> Region {
     fail InvalidJob { message: "\"{path}.holes\": must lie within the outline" }
   }
 
-  outline.without(holes)
+  filled = outline.without(holes)
+  if filled.is_empty() {
+    fail InvalidJob { message: "\"{path}.holes\": leave nothing of the outline" }
+  }
+
+  filled
 }
 
 // A polygon with no area is refused, since as a detail it would protect nothing.
