@@ -40,6 +40,10 @@ pub data Line { dx: Step, dy: Step, offset: Offset }
 pub fn Line.through(from: Point, to: Point) -> Line {
   claim result.side(Vertex.at(from)) == 0 and result.side(Vertex.at(to)) == 0
 
+  // A line with no heading would pass through every point, and one that headed back would swap
+  // material and openings.
+  claim from.0 + result.dx == to.0 and from.1 + result.dy == to.1
+
   Line { dx: to.0 - from.0, dy: to.1 - from.1, offset: from.0 * to.1 - from.1 * to.0 }
 }
 
