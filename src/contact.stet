@@ -124,6 +124,7 @@ fn crosses(end: [Edge], direction: Direction, from: Int, to: Int) -> Bool {
       any edge in end { passes(direction, edge.from, edge.to, point) }
     }
   } by {
+    // The start is on one side of the point.
     compares_like_its_side(direction, start, from, point)
 
     // The finish is on the other side of the point.

@@ -100,6 +100,13 @@ pub fn Plan.new(job: Job) -> Plan {
   stencil = Stencil(job.open)
   candidates = find_candidates(job, stencil)
   supports = support.connect(stencil.islands.size + 1, links_of(candidates))
+
+  // Every corridor with room has a candidate, so this is why no island is given up needlessly.
+  prove every candidate in candidates {
+    (one, other) = candidate.bridge.pieces
+    (supports[one] is :unsupported) == (supports[other] is :unsupported)
+  }
+
   (seconds, lacking_second) = second_bridges(job, stencil, candidates, supports)
   bridges = first_bridges(candidates, supports) + seconds
   if not contact.all_land(bridges.map(placed => placed.bridge), stencil) {
