@@ -8,7 +8,7 @@ Cut an O from a stencil and its middle falls out. This command finds such island
     tmp/stencil-bridges examples/road.json -f preview > tmp/preview.svg  # a picture
     tmp/stencil-bridges -f json < examples/road.json                     # exact numbers
 
-It exits with 0 if every island is held, 1 if any is unsupported, 2 if the job can't be read, and 3 if the output can't be written. Unsupported islands are also named on standard error, and the rest of the plan is still printed.
+It exits with 0 if every island is held, 1 if any is unsupported, 2 if the job can't be read, and 3 if the output can't be written. If a reader stops early, as `head` does, 0 becomes 141. Unsupported islands are also named on standard error, and the rest of the plan is still printed.
 
 ## The job
 
@@ -33,6 +33,8 @@ Here the thin left stroke is protected, so the bridge crosses the right one, and
 | `max_bridge_length` | Optional. No bridge is longer. |
 
 A shape has an `outline`, and may have `holes` and a `name`. The middle of an O goes in `holes`: as a second opening, it would just be cut away. Corners may go in either direction, and y points up. Coordinates are whole numbers from -10,000,000 to 10,000,000, in any one unit.
+
+Time and memory grow with the number of places where edges meet, so thousands of shapes that all overlap one another can take gigabytes.
 
 ## The output
 
@@ -59,10 +61,10 @@ Those proofs are about where a bridge is placed and which pieces it's between. I
 - No bridge covers any of a protected detail.
 
 **Only tested**
-- Reading the job, and finding the islands and the corridors.
+- Reading the job, finding the islands and the corridors, and judging which islands are large.
 - That no set of first bridges is shorter in total.
 - That a second bridge is placed if one fits, as far from the first and then as short as it can be, unless a neighbor's bridge does as well.
 - The outlines, and the geometry that the checks rely on.
 - The printing, including that the SVGs and the report are the exact plan rounded to thousandths. The checks run before that rounding.
 
-src/model.tests compares plans with a search of every square on a grid. test/slanted.py, which needs python3, checks leaning letters, tangled polygons and crowded openings in all four formats, with exact geometry and a search for bridges of its own. Where a corridor has more than 64 places for a bridge, that search tries enough to find the shortest, but could miss room for a second.
+src/model.tests compares plans with a search of every square on a grid. test/slanted.py, which needs python3, checks leaning letters, tangled polygons and crowded openings in all four formats, with exact geometry and a search for bridges of its own. Where a corridor has more than 64 places for a bridge, that search tries enough to find the shortest, but could miss room for a second. test/speed.py checks that jobs with many slanted crossings aren't far slower than square ones.
