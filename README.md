@@ -34,6 +34,8 @@ Here the thin left stroke is protected, so the bridge crosses the right one, and
 
 A shape has an `outline`, and may have `holes` and a `name`. The middle of an O goes in `holes`: as a second opening, it would just be cut away. Corners may go in either direction, and y points up. Coordinates are whole numbers from -10,000,000 to 10,000,000, in any one unit.
 
+Material of any thickness holds. A hairline neck or sliver counts as sound and gets no warning, though a cutter may go through it.
+
 Time and memory grow with the number of places where edges meet, so thousands of shapes that all overlap one another can take gigabytes.
 
 ## The output
