@@ -199,6 +199,21 @@ fn backups_of(plan: Plan, piece: Int) -> List<Join> {
   })
 }
 
+fn area_of(chosen: Set<Int>, pieces: Map<Square, Int>) -> Int {
+  pieces.values().count(piece => chosen.has(piece))
+}
+
+// Whichever bridge tears, little comes loose, or else the island that it holds has a warning.
+fn check_tears(job: Job, plan: Plan, pieces: Map<Square, Int>) {
+  placed = plan.bridges.map(join_of)
+  for at, torn in plan.bridges {
+    loose = reach(placed).0.difference(reach(placed[..at] + placed[at + 1..]).0)
+    expect loose.is_empty()
+      or area_of(loose, pieces) < job.large_island_area
+      or plan.status(torn.island) is :no_second_bridge
+  }
+}
+
 fn compare_with_model(seed: u64) {
   var rng = random.new(seed), open = Set<Square>()
   for _ in 0..10 { open.add_all(random_patch(edit rng, side - 2)) }
@@ -231,6 +246,8 @@ fn compare_openings(edit rng: random.Rng, open: Set<Square>, max_width: Int) {
   expect plan.bridges.filter(each => not each.is_second).sum(each => each.bridge.length)
     == least_length
 
+  check_tears(job, plan, pieces)
+
   expect plan.islands.size == pieces.values().max()
   for piece in 1..=plan.islands.size {
     area = pieces.values().count(each => each == piece)
@@ -240,11 +257,11 @@ fn compare_openings(edit rng: random.Rng, open: Set<Square>, max_width: Int) {
     first =
       plan.bridges.find_where(each => each.island == piece and not each.is_second) else continue
     survives_tear = reach(placed[..first] + placed[first + 1..]).0.has(piece)
-    is_large = area >= job.large_island_area
 
     // These are the pieces that don't hang from this one.
     anchors =
       reach(plan.bridges.filter(each => each.island != piece and not each.is_second).map(join_of)).0
+    is_large = area_of(reachable.difference(anchors), pieces) >= job.large_island_area
     squares = pieces.keys().filter(square => pieces.get(square) == piece)
     choices = best_spaced(open_choices(plan, possible, piece, anchors), squares, placed[first])
     backups = best_spaced(backups_of(plan, piece), squares, placed[first])

@@ -21,8 +21,19 @@ def islands_with(plan, status):
     return {island["number"] for island in plan["islands"] if island["status"] == status}
 
 
+def total_area(plan, numbers):
+    return sum(Fraction(island["area"]) for island in plan["islands"] if island["number"] in numbers)
+
+
 def large_islands(job, plan):
-    return {i["number"] for i in plan["islands"] if Fraction(i["area"]) >= job["large_island_area"]}
+    """An island's load is all that its first bridge would drop if there were no second bridges."""
+    firsts = first_bridges(plan)
+    held, _ = reach(links_of(firsts))
+
+    def load(first):
+        return total_area(plan, held - reach(links_of(b for b in firsts if b is not first))[0])
+
+    return {first["island"] for first in firsts if load(first) >= job["large_island_area"]}
 
 
 def check_islands(plan, sheet):
@@ -67,6 +78,14 @@ def check_what_falls(job, plan, sheet):
     for island in large & islands_with(plan, "supported"):
         whole = [b for b in plan["bridges"] if b["island"] != island or b["is_second"]]
         assert island not in sheet.fallen(whole), "a large island falls if its first bridge tears"
+
+
+def check_tears(job, plan, sheet):
+    """Whichever bridge tears, little comes loose, or else the island that it holds has a warning."""
+    for torn in plan["bridges"]:
+        loose = sheet.fallen(b for b in plan["bridges"] if b is not torn) - islands_with(plan, "unsupported")
+        if loose and total_area(plan, loose) >= job["large_island_area"]:
+            assert torn["island"] in islands_with(plan, "no_second_bridge"), "one tear drops a large area"
 
 
 def links_of(bridges):
@@ -169,6 +188,7 @@ def check_plan(job, plan, sheets, possible):
     for bridge in plan["bridges"]:
         check_bridge(job, bridge, sheets[bridge["direction"]])
     check_what_falls(job, plan, sheets["horizontal"])
+    check_tears(job, plan, sheets["horizontal"])
 
     possible = [bridge for bridge in possible if bridge.length <= job.get("max_bridge_length", math.inf)]
     check_first_bridges(plan, possible)
