@@ -2,7 +2,6 @@
 
 ## Open questions about the spec
 - **Is a polygon inside another a hole?** Here it's only a hole if it's listed in `holes`. An O that's given as two openings loses its middle, with no warning. It could be refused, or read as a hole.
-- **Should what an island carries count toward its size?** Here it doesn't, so a thin ring gets one bridge even if a large island hangs inside it.
 
 ## Rules that must always hold
 1. Nothing falls out unannounced: every island is tied to the frame, or is named as unsupported.
@@ -11,6 +10,7 @@
 4. A bridge never covers any of a protected detail.
 5. The old and new open areas differ by exactly the material added.
 6. A large island with no warning has a real second support: another bridge on it, clear of its first, that keeps it in if the first tears.
+7. If any one bridge tears, the islands that come loose total less than `large_island_area`, or none come loose, or a warning names the island that this bridge holds.
 
 ## Other rules
 - The frame is all the material around the openings, without end.

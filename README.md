@@ -29,8 +29,10 @@ Here the thin left stroke is protected, so the bridge crosses the right one, and
 | `bridge_width` | How wide every bridge is. |
 | `openings` | The shapes to cut. They may overlap, touch, or lie in one another's holes. |
 | `protected` | Optional. Shapes that no bridge may cover. |
-| `large_island_area` | Optional. An island of at least this area gets a second bridge. The default is (10 × `bridge_width`)². |
+| `large_island_area` | Optional. A held island is large, and gets a second bridge, if its load is at least this. The default is (10 × `bridge_width`)². |
 | `max_bridge_length` | Optional. No bridge is longer. |
+
+An island's load is its own area, plus the areas of all the islands that hang from it by first bridges, directly or through others. So a thin ring is large if it carries a heavy middle. Second bridges change no load, and every format prints an island's own area.
 
 A shape has an `outline`, and may have `holes` and a `name`. The middle of an O goes in `holes`: as a second opening, it would just be cut away. Corners may go in either direction, and y points up. Coordinates are whole numbers from -10,000,000 to 10,000,000, in any one unit.
 
@@ -51,7 +53,7 @@ The proofs start from the islands and the corridors that the program finds. A co
 - No island is marked unsupported while a corridor has room for a bridge from it to the frame, or to an island that's held.
 - In each corridor, however its walls slant, a bridge is found if one fits, and none that's a unit shorter would fit.
 - Every bridge is placed between sides that are `bridge_width` apart, and its length is at most `max_bridge_length`.
-- A large island that gets no warning has another route to the frame, through a second bridge, which may be a neighbor's. That the route leaves the island apart from its first bridge is only tested, and so is that a warning is deserved.
+- A large island that gets no warning has another route to the frame, through a second bridge, which may be a neighbor's. So no one tear drops `large_island_area` or more with no warning. This proof counts each area in a load to 18 decimal places, and a closer call is only tested. That the route leaves the island apart from its first bridge is only tested too, and so is that a warning is deserved.
 - Lines are crossed exactly, with no rounding or overflow.
 
 Those proofs are about where a bridge is placed and which pieces it's between. Its outline is left to the checks below.
@@ -63,10 +65,10 @@ Those proofs are about where a bridge is placed and which pieces it's between. I
 - No bridge covers any of a protected detail.
 
 **Only tested**
-- Reading the job, finding the islands and the corridors, and judging which islands are large.
+- Reading the job, finding the islands and the corridors, and that no small island is taken for a large one.
 - That no set of first bridges is shorter in total.
 - That a second bridge is placed if one fits, as far from the first and then as short as it can be, unless a neighbor's bridge does as well.
 - The outlines, and the geometry that the checks rely on.
 - The printing, including that the SVGs and the report are the exact plan rounded to thousandths. The checks run before that rounding.
 
-src/model.tests compares plans with a search of every square on a grid. test/slanted.py, which needs python3, checks leaning letters, tangled polygons and crowded openings in all four formats, with exact geometry and a search for bridges of its own. Where a corridor has more than 64 places for a bridge, that search tries enough to find the shortest, but could miss room for a second. test/speed.py checks that jobs with many slanted crossings aren't far slower than square ones.
+src/model.tests compares plans with a search of every square on a grid, and tears each bridge in turn. test/slanted.py, which needs python3, checks leaning letters, tangled polygons and crowded openings in all four formats, with exact geometry and a search for bridges of its own. Where a corridor has more than 64 places for a bridge, that search tries enough to find the shortest, but could miss room for a second. test/speed.py checks that jobs with many slanted crossings aren't far slower than square ones.

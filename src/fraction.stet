@@ -2,7 +2,7 @@
 import big { Integer }
 
 // It's kept in lowest terms with a positive denominator, so that `==` compares values.
-pub type Fraction { numerator: Integer, denominator: Integer }
+pub type Fraction { numerator: Integer, denominator: Integer } where denominator.sign() > 0
 
 pub fn Fraction.new(numerator: i128, denominator: i128 = 1) -> Fraction {
   Fraction.of_integers(Integer.from_i128(numerator), Integer.from_i128(denominator))
@@ -57,6 +57,17 @@ pub fn Fraction.max(self, other: Fraction) -> Fraction {
 pub fn Fraction.rounded(self, rounding: Round) -> Int {
   whole = @numerator.div_rounded(@denominator, rounding) else panic("a denominator is never zero")
   whole.to_int() else panic("the fraction is too large for an Int")
+}
+
+// How many whole parts it has, if there are this many in a unit.
+pub fn Fraction.whole_parts(self, parts_per_unit: Int) -> i128 {
+  require parts_per_unit > 0
+  claim result == (@numerator.value() * parts_per_unit).floor_div(@denominator.value())
+  claim every whole: Int { @is_at_least(whole) == (result >= whole * parts_per_unit) }
+
+  division = @numerator.mul_int(parts_per_unit).div_rem_floor(@denominator)
+    else panic("a denominator is never zero")
+  division.quotient.to_i128() else panic("there are too many parts for an i128")
 }
 
 fn Fraction.is_whole(self) -> Bool { @denominator.to_int() == 1 }

@@ -4,7 +4,7 @@ import ./geometry { Length, Point }
 import ./region { Region }
 import ./stencil { Island }
 
-// Unless the job says otherwise, an island is large from a square of this many bridge widths.
+// Unless the job says otherwise, a load is large from a square of this many bridge widths.
 const large_island_widths = 10
 
 type Polygon = List<Point> where it.size >= 3, "needs at least three corners"
@@ -28,8 +28,6 @@ pub data Job {
   protected: Region,
   opening_names: List<Text>,  // They're indexed by the `shape` of an edge of `open`.
 }
-
-pub fn Job.is_large(self, island: Island) -> Bool { island.area.is_at_least(@large_island_area) }
 
 pub fn Job.opening_around(self, island: Island) -> Str {
   @opening_names[island.outline[0].shape else panic("every edge of a job's openings has a shape")]

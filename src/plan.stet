@@ -4,6 +4,7 @@ import ./contact
 import ./corridor { Corridor, Direction }
 import ./fraction { Fraction }
 import ./job { Job }
+import ./load
 import ./region { Region, Ring }
 import ./spacing { Spacing }
 import ./spans { Span }
@@ -73,10 +74,18 @@ pub fn Plan.new(job: Job) -> Plan {
     }
   }
 
-  // A large island that gets no warning has a route to the frame without its first bridge.
+  // An island that gets no warning has a route to the frame without its first bridge if it's large
+  // by itself, or if all that the bridge holds is.
   claim every i, island in result.islands {
-    if job.is_large(island) and result.status(i + 1) is :supported {
+    if island.area.is_at_least(job.large_island_area) and result.status(i + 1) is :supported {
       survives_tear(result.bridges, result.supports, i + 1)
+    }
+  }
+
+  claim every island in 1..result.supports.size {
+    held = support.load_of(result.supports, load.rounded_areas(result.islands), island)
+    if held >= job.large_island_area * load.parts_per_unit and result.status(island) is :supported {
+      survives_tear(result.bridges, result.supports, island)
     }
   }
 
@@ -107,7 +116,8 @@ pub fn Plan.new(job: Job) -> Plan {
     (supports[one] is :unsupported) == (supports[other] is :unsupported)
   }
 
-  (seconds, lacking_second) = second_bridges(job, stencil, candidates, supports)
+  is_large = load.find_large(stencil.islands, supports, job.large_island_area)
+  (seconds, lacking_second) = second_bridges(job, stencil, candidates, supports, is_large)
   bridges = first_bridges(candidates, supports) + seconds
   if not contact.all_land(bridges.map(placed => placed.bridge), stencil) {
     panic("a bridge doesn't meet material across its full width")
@@ -219,24 +229,26 @@ fn second_bridges(
   stencil: Stencil,
   candidates: [Candidate],
   supports: [Support],
+  is_large: [Bool],  // There's one for each island.
 ) -> (List<Placed>, Set<Int>) {
   proved require support.is_tree(supports), supports.size == stencil.islands.size + 1
+  proved require is_large.size == stencil.islands.size
   claim every placed in result.0 { has_right_size(job, placed.bridge) }
-  claim every i, island in stencil.islands {
-    if supports[i + 1] is :tied(_) and job.is_large(island) {
+  claim every i in 0..is_large.size {
+    if supports[i + 1] is :tied(_) and is_large[i] {
       result.1.has(i + 1) or survives_tear(result.0, supports, i + 1)
     }
   }
 
   var large = List<(Size, Tie)>()
   for island, held in supports {
-    invariant every i, each in stencil.islands {
-      if i + 1 < island and supports[i + 1] is :tied(_) and job.is_large(each) {
+    invariant every i in 0..is_large.size {
+      if i + 1 < island and supports[i + 1] is :tied(_) and is_large[i] {
         any entry in large { entry.0 == i + 1 }
       }
     }
 
-    if held is :tied(tie) and job.is_large(stencil.island(island)) { large.push((island, tie)) }
+    if held is :tied(tie) and is_large[island - 1] { large.push((island, tie)) }
   }
 
   links = links_of(candidates)

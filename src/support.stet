@@ -1,4 +1,6 @@
 // Chooses which links tie the islands to the frame. It knows nothing of their shapes.
+part proofs/support
+
 import ./stencil { frame }
 
 // Two pieces that a bridge could join.
@@ -116,6 +118,59 @@ spec fn hangs_from(supports: [Support], piece: Int, island: Int) -> Bool {
   if piece == island { return true }
   some(:tied(tie)) = supports.get(piece) else return false
   leads_to_frame(supports, tie) and hangs_from(supports, tie.parent, island)
+}
+
+// The island's own weight, and that of every island that hangs from it.
+pub spec fn load_of(supports: [Support], weights: [Int], island: Int) -> Int {
+  range_list(0, weights.size).sum(piece => share(supports, weights, piece, island))
+}
+
+pub type Weight = i128 where it >= 0
+
+// Both lists have an item for each piece.
+pub fn loads(supports: [Support], weights: [Weight]) -> List<Weight> {
+  proved require is_tree(supports), weights.size == supports.size
+  claim result.size == weights.size and every piece, load in result { load >= weights[piece] }
+  claim every piece, load in result { load == load_of(supports, weights, piece) }
+
+  pieces = List<Size>.filled_by(supports.size, piece => piece)
+  furthest_first = pieces.sorted_by(piece => -(supports[piece].depth() else 0))
+  var totals = copy weights
+  spec var rest: [Int] = weights
+  for at, piece in furthest_first {
+    invariant rest.size == weights.size
+    invariant every done in furthest_first[..at] {
+      totals[done] == load_of(supports, weights, done)
+        and (supports[done] is not :tied(_) or rest[done] == 0)
+    }
+
+    invariant every next in furthest_first[at..] {
+      totals[next] == rest[next]
+        and load_of(supports, rest, next) == load_of(supports, weights, next)
+    }
+
+    proof carries_only_itself(supports, rest, piece)
+    prove every next in furthest_first[at + 1..] {
+      load_of(supports, handed_on(supports, rest, piece), next) == load_of(supports, rest, next)
+    } by {
+      keeps_other_loads(supports, rest, piece, next)
+    }
+
+    spec rest = handed_on(supports, rest, piece)
+    if supports[piece] is :tied(tie) { totals[tie.parent] += totals[piece] }
+  }
+
+  totals
+}
+
+// For each piece, the islands that are tied directly to it.
+pub fn children(supports: [Support]) -> List<List<Size>> {
+  var found = List.filled(supports.size, List<Size>())
+  for island, held in supports {
+    if held is :tied(tie) { found[tie.parent].push(island) }
+  }
+
+  found
 }
 
 // If the island's tie tore, the link would join what came loose to what's still held.
