@@ -255,6 +255,90 @@ test "a job that can't be read exits with 2" with scenarios {
   })
 }
 
+fn with_openings(shapes: [Str]) -> Text {
+  `{"bridge_width": 2, "openings": [` + shapes.join(",") + "]}"
+}
+
+fn refused_as_inside(inner: Int, outer: Int) -> CommandResult {
+  reason = "lies inside openings[{outer}]; list it in that shape's holes, or remove it"
+  CommandResult { exit_code: 2, stderr: "stencil-bridges: \"openings[{inner}]\": {reason}\n" }
+}
+
+test "a letter's middle that's given as an opening is refused" with scenarios {
+  letter = with_openings([
+    `{"name": "O", "outline": [[0,0],[20,0],[20,30],[0,30]]}`,
+    `{"outline": [[3,24],[15,24],[15,6],[3,6]]}`,
+  ])
+  word = with_openings([
+    `{"outline": [[30,0],[35,0],[35,30],[30,30]]}`,
+    `{"outline": [[5,17],[14,17],[14,25],[5,25]]}`,
+    `{"name": "B", "outline": [[0,0],[20,0],[20,30],[0,30]], `
+      + `"holes": [[[5,5],[15,5],[15,13],[5,13]]]}`,
+  ])
+  format = each(Format.all)
+  with_tool(() => {
+    expect run_command("-f {format.name}", input: letter) == refused_as_inside(1, 0)
+    expect run_command("-f {format.name}", input: word) == refused_as_inside(1, 2)
+  })
+}
+
+test "an opening may repeat, touch or cross another, or be covered by several" with scenarios {
+  openings = with_openings([
+    `{"outline": [[0,0],[20,0],[20,30],[0,30]]}`,
+    `{"outline": [[0,0],[20,0],[20,30],[0,30]]}`,
+    `{"outline": [[0,15],[10,10],[10,20]]}`,
+    `{"outline": [[15,0],[35,0],[35,30],[15,30]]}`,
+    `{"outline": [[10,22],[25,22],[25,25],[10,25]]}`,
+  ])
+  expected = """
+    Cutting outlines
+      (0, 0) (35, 0) (35, 30) (0, 30)
+
+    Islands
+      none
+
+    Bridges
+      none
+
+    Open area
+      before: 1050
+      after: 1050
+      lost: 0
+
+    """
+  with_tool(() => {
+    expect run_command("", input: openings) == CommandResult { stdout: expected }
+  })
+}
+
+test "an opening may lie in another's hole" with scenarios {
+  openings = with_openings([
+    `{"name": "O", "outline": [[0,0],[20,0],[20,30],[0,30]], `
+      + `"holes": [[[3,6],[15,6],[15,24],[3,24]]]}`,
+    `{"name": "dot", "outline": [[7,12],[11,12],[11,18],[7,18]]}`,
+  ])
+  expected = """
+    Cutting outlines
+      (0, 0) (20, 0) (20, 30) (0, 30) (0, 16) (3, 16) (3, 24) (15, 24) (15, 6) (3, 6) (3, 14) (0, 14)
+      (7, 12) (11, 12) (11, 18) (7, 18)
+
+    Islands
+      island 1 in O at (3, 6), area 192: supported
+
+    Bridges
+      island 1 to the frame: horizontal, length 3, x 0 to 3, y 14 to 16
+
+    Open area
+      before: 408
+      after: 402
+      lost: 6
+
+    """
+  with_tool(() => {
+    expect run_command("", input: openings) == CommandResult { stdout: expected }
+  })
+}
+
 test "a damaged job is refused or planned, with no crash or hang" (position: u16, new_byte: u8?) {
   var input = copy letter_o.bytes
   index = Int(position) % input.size
