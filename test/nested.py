@@ -1,0 +1,70 @@
+#!/usr/bin/env python3
+"""Checks which slanted and tangled jobs the built program refuses for an opening inside another."""
+import itertools
+import json
+import os
+import random
+import subprocess
+import sys
+
+from slabs import Sheet, edges
+
+
+def touches(a, b):
+    """Cells are cut at every crossing, so two that share a point share one on a top or a bottom."""
+    ends = itertools.product([(a.low, a.bottom), (a.high, a.top)], [(b.low, b.bottom), (b.high, b.top)])
+    return any(y == v and max(xs[0], us[0]) <= min(xs[1], us[1]) for (y, xs), (v, us) in ends)
+
+
+def lies_inside(inner, outer):
+    sheet = Sheet({"openings": [outer], "protected": [inner]}, "horizontal")
+    cut = sheet.protected
+    return cut <= sheet.open and not any(touches(a, b) for a in cut for b in sheet.solid)
+
+
+def first_nested(openings):
+    pairs = itertools.permutations(range(len(openings)), 2)
+    return next(((i, j) for i, j in pairs if lies_inside(openings[i], openings[j])), None)
+
+
+def check_refusal(job):
+    """Returns whether the job is refused."""
+    result = subprocess.run([os.environ["PROGRAM"]], input=json.dumps(job), capture_output=True, text=True)
+    if nested := first_nested(job["openings"]):
+        message = '"openings[%d]": lies inside openings[%d]; list it in that shape\'s holes, or remove it'
+        expected = 2, "", f"stencil-bridges: {message % nested}\n"
+        assert (result.returncode, result.stdout, result.stderr) == expected, json.dumps(job)
+    else:
+        assert result.returncode in (0, 1), json.dumps(job)
+    return bool(nested)
+
+
+def random_job(rng):
+    """Shapes of several sizes around one spot. On the small grid, they often touch at a point."""
+    unit = rng.choice([1, 1, 1, 999_983])
+
+    def tangle(reach):
+        while True:
+            corners = range(rng.randint(3, 5))
+            ring = [[rng.randint(-reach * unit, reach * unit) for _ in "xy"] for _ in corners]
+            if sum(x0 * y1 - x1 * y0 for (x0, y0), (x1, y1) in edges(ring)):
+                return ring
+
+    def shape(reach):
+        if reach < 3 or rng.random() < 0.4:
+            return {"outline": tangle(reach), "holes": []}
+        far = reach * unit
+        holes = [tangle(rng.randint(1, reach // 2)) for _ in range(rng.randint(0, 1))]
+        return {"outline": [[far, 0], [0, far], [-far, 0], [0, -far]][:: rng.choice([1, -1])], "holes": holes}
+
+    return {"bridge_width": unit, "openings": [shape(rng.randint(1, 7)) for _ in range(rng.randint(2, 3))]}
+
+
+def main(job_count):
+    refused = sum(check_refusal(random_job(random.Random(seed))) for seed in range(job_count))
+    print(f"{refused} of {job_count} refused")
+    assert job_count / 5 <= refused <= job_count * 4 / 5, "the jobs are too alike to show much"
+
+
+if __name__ == "__main__":
+    main(int(sys.argv[1]) if len(sys.argv) > 1 else 200)
