@@ -1,7 +1,7 @@
 # Notes
 
 ## Open questions about the spec
-- **Is a polygon inside another a hole?** Here it's only a hole if it's listed in `holes`. An O that's given as two openings loses its middle, with no warning. It could be refused, or read as a hole.
+None.
 
 ## Rules that must always hold
 1. Nothing falls out unannounced: every island is tied to the frame, or is named as unsupported.
@@ -11,6 +11,7 @@
 5. The old and new open areas differ by exactly the material added.
 6. A large island with no warning has a real second support: another bridge on it, clear of its first, that keeps it in if the first tears.
 7. If any one bridge tears, the islands that come loose total less than `large_island_area`, or none come loose, or a warning names the island that this bridge holds.
+8. A job is refused for an opening inside another exactly when it has one.
 
 ## Other rules
 - The frame is all the material around the openings, without end.
@@ -18,6 +19,7 @@
 - A speck that's held only by the side of a bridge is unsupported.
 - Material that's held only by a corner is an island.
 - A polygon that crosses itself covers all that it winds around. One with no area is refused, and so are holes that stick out of their outline or leave nothing of it.
+- The refusal of an opening inside another comes after all the others. It names the first such opening and the first that it lies inside, by position even if they have names.
 - Islands are numbered by their lowest corners, from bottom to top and then from left to right. An island's area leaves out the openings in it.
 - A bridge's sides are at whole numbers. Its length is the longest line along it, rounded up.
 - Each end of a bridge lies on one unbroken stretch of edge, which may slant, bend or step, but not double back. The material behind it may be of any thickness, but another opening mustn't touch it.

@@ -8,7 +8,7 @@ Cut an O from a stencil and its middle falls out. This command finds such island
     tmp/stencil-bridges examples/road.json -f preview > tmp/preview.svg  # a picture
     tmp/stencil-bridges -f json < examples/road.json                     # exact numbers
 
-It exits with 0 if every island is held, 1 if any is unsupported, 2 if the job can't be read, and 3 if the output can't be written. If a reader stops early, as `head` does, 0 becomes 141. Unsupported islands are also named on standard error, and the rest of the plan is still printed.
+It exits with 0 if every island is held, 1 if any is unsupported, 2 if the job can't be read or is refused, and 3 if the output can't be written. If a reader stops early, as `head` does, 0 becomes 141. Unsupported islands are also named on standard error, and the rest of the plan is still printed.
 
 ## The job
 
@@ -27,18 +27,24 @@ Here the thin left stroke is protected, so the bridge crosses the right one, and
 | Field | Meaning |
 |-|-|
 | `bridge_width` | How wide every bridge is. |
-| `openings` | The shapes to cut. They may overlap, touch, or lie in one another's holes. |
-| `protected` | Optional. Shapes that no bridge may cover. |
+| `openings` | The shapes to cut. They may overlap, touch, or lie in one another's holes, but none may lie inside another. |
+| `protected` | Optional. Shapes that no bridge may cover. They may lie inside one another. |
 | `large_island_area` | Optional. A held island is large, and gets a second bridge, if its load is at least this. The default is (10 × `bridge_width`)². |
 | `max_bridge_length` | Optional. No bridge is longer. |
 
 An island's load is its own area, plus the areas of all the islands that hang from it by first bridges, directly or through others. So a thin ring is large if it carries a heavy middle. Second bridges change no load, and every format prints an island's own area.
 
-A shape has an `outline`, and may have `holes` and a `name`. The middle of an O goes in `holes`: as a second opening, it would just be cut away. Corners may go in either direction, and y points up. Coordinates are whole numbers from -10,000,000 to 10,000,000, in any one unit.
+A shape has an `outline`, and may have `holes` and a `name`. Corners may go in either direction, and y points up. Coordinates are whole numbers from -10,000,000 to 10,000,000, in any one unit.
+
+The middle of an O goes in `holes`. As a second opening it would just be cut away, so the job is refused:
+
+    stencil-bridges: "openings[1]": lies inside openings[0]; list it in that shape's holes, or remove it
+
+An opening lies inside another if all that it cuts is within what that one cuts (its outline less its holes), and doesn't touch the border of that, even at a point. So one that repeats, touches or crosses another is accepted, as is one that only several others cover between them.
 
 Material of any thickness holds. A hairline neck or sliver counts as sound and gets no warning, though a cutter may go through it.
 
-Time and memory grow with the number of places where edges meet, so thousands of shapes that all overlap one another can take gigabytes.
+Time and memory grow with the number of places where edges meet and of openings that overlap, so thousands of shapes that all overlap one another can take gigabytes.
 
 ## The output
 
@@ -65,10 +71,11 @@ Those proofs are about where a bridge is placed and which pieces it's between. I
 - No bridge covers any of a protected detail.
 
 **Only tested**
+- That a job is refused for an opening inside another exactly when it has one.
 - Reading the job, finding the islands and the corridors, and that no small island is taken for a large one.
 - That no set of first bridges is shorter in total.
 - That a second bridge is placed if one fits, as far from the first and then as short as it can be, unless a neighbor's bridge does as well.
 - The outlines, and the geometry that the checks rely on.
 - The printing, including that the SVGs and the report are the exact plan rounded to thousandths. The checks run before that rounding.
 
-src/model.tests compares plans with a search of every square on a grid, and tears each bridge in turn. test/slanted.py, which needs python3, checks leaning letters, tangled polygons and crowded openings in all four formats, with exact geometry and a search for bridges of its own. Where a corridor has more than 64 places for a bridge, that search tries enough to find the shortest, but could miss room for a second. test/speed.py checks that jobs with many slanted crossings aren't far slower than square ones.
+src/model.tests compares plans with a search of every square on a grid, and tears each bridge in turn. test/slanted.py, which needs python3, checks leaning letters, tangled polygons and crowded openings in all four formats, with exact geometry and a search for bridges of its own. Where a corridor has more than 64 places for a bridge, that search tries enough to find the shortest, but could miss room for a second. src/nesting.tests and test/nested.py compare the refusal of nested openings with slow models, on a grid and on slanted shapes. test/speed.py checks that jobs with many slanted crossings aren't far slower than square ones.

@@ -1,6 +1,7 @@
 // Reads what the sign maker asks for.
 import json { Json }
 import ./geometry { Length, Point }
+import ./nesting { Layers, Nested }
 import ./region { Region }
 import ./stencil { Island }
 
@@ -37,12 +38,15 @@ pub data InvalidJob { message: Text }
 
 pub fn parse(source: [u8]) -> Job {
   file = json.decode_strict<JobFile>(source) catch e { fail InvalidJob { message: "{e}" } }
+  openings = Layers(fill_shapes(file.openings, "openings"))
+  details = fill_shapes(file.protected, "protected")
+  refuse_nested(openings)
   Job {
     bridge_width: file.bridge_width,
     max_bridge_length: file.max_bridge_length,
     large_island_area: file.large_island_area else (large_island_widths * file.bridge_width).pow(2),
-    open: fill_shapes(file.openings, "openings"),
-    protected: fill_shapes(file.protected, "protected"),
+    open: openings.union(),
+    protected: Region.union(details),
     opening_names: List.filled_by(
       file.openings.size,
       i => file.openings[i].name else "openings[{i}]",
@@ -50,8 +54,15 @@ pub fn parse(source: [u8]) -> Job {
   }
 }
 
-fn fill_shapes(shapes: [Shape], field: Str) -> Region {
-  Region.union(List.filled_by(shapes.size, i => fill_shape(shapes[i], i, "{field}[{i}]")))
+// Such an opening would cut nothing more, and may be the middle of a letter that was meant to stay.
+fn refuse_nested(openings: Layers) {
+  Nested { inner, outer } = openings.first_nested() else return
+  advice = "list it in that shape's holes, or remove it"
+  fail InvalidJob { message: "\"openings[{inner}]\": lies inside openings[{outer}]; {advice}" }
+}
+
+fn fill_shapes(shapes: [Shape], field: Str) -> List<Region> {
+  List.filled_by(shapes.size, i => fill_shape(shapes[i], i, "{field}[{i}]"))
 }
 
 fn fill_shape(shape: Shape, number: Int, path: Str) -> Region {

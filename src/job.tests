@@ -44,3 +44,35 @@ test "a detail whose hole leaves nothing of it is refused" {
   expect refusal("\{\"bridge_width\": 2, \"openings\": [], \"protected\": [{detail}]}")
     == `"protected[0].holes": leave nothing of the outline`
 }
+
+const big_square = `{"outline": [[0,0],[20,0],[20,20],[0,20]]}`
+const small_square = `{"outline": [[5,5],[15,5],[15,15],[5,15]]}`
+
+test "details may lie inside one another, and any other mistake comes before a nested opening" {
+  nested = "{big_square},{small_square}"
+  flat = `{"outline": [[0,0],[1,1],[2,2]]}`
+  expect refusal("\{\"bridge_width\": 2, \"openings\": [], \"protected\": [{nested}]}")
+    == "accepted"
+  expect refusal(with_openings("{nested},{flat}")) == `"openings[2].outline": encloses no area`
+  expect refusal("\{\"bridge_width\": 2, \"openings\": [{nested}], \"protected\": [{flat}]}")
+    == `"protected[0].outline": encloses no area`
+}
+
+// Whether an opening lies inside a 20 by 20 square with these holes.
+fn is_nested(opening: Str, holes: Str) -> Bool {
+  plate = "\{\"outline\": [[0,0],[20,0],[20,20],[0,20]], \"holes\": [{holes}]}"
+  refusal(with_openings("{plate},{opening}")).starts_with(`"openings[1]": lies inside openings[0]`)
+}
+
+test "an opening that goes around another's hole lies inside it, unless it covers or touches that" {
+  ring = `{"outline": [[5,5],[15,5],[15,15],[5,15]], "holes": [[[7,7],[13,7],[13,13],[7,13]]]}`
+  expect is_nested(ring, "[[9,9],[11,9],[10,12]]")
+  expect not is_nested(ring, "[[9,9],[11,9],[10,13]]")
+  expect not is_nested(small_square, "[[9,9],[11,9],[10,12]]")
+}
+
+test "a line that an outline doubles back along encloses nothing, and so is no border" {
+  slit = `{"outline": [[0,0],[20,0],[20,20],[0,20],[0,10],[10,10],[0,10]]}`
+  expect refusal(with_openings("{slit},{small_square}")).starts_with(`"openings[1]": lies inside`)
+  expect is_nested(`{"outline": [[5,5],[15,5],[30,5],[15,5],[15,15]]}`, "")
+}

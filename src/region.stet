@@ -26,6 +26,11 @@ pub fn Region.of_polygon(corners: [Point], shape: Int? = none) -> Region {
 // The edges have to form closed paths.
 pub fn Region.enclosed_by(edges: [Edge]) -> Region { overlay(edges, []) }
 
+// The same, for edges that have been arranged already.
+pub fn Region.of_arranged(edges: [Edge], arrangement: Arrangement) -> Region {
+  Region { rings: trace_rings(arrangement.vertices, find_borders(arrangement, edges, edges.size)) }
+}
+
 pub fn Region.union(regions: [Region]) -> Region {
   Region.enclosed_by(regions.flat_map(region => region.edges()))
 }

@@ -9,6 +9,7 @@ import sys
 from collections import Counter
 from fractions import Fraction
 
+import nested
 import outputs
 from search import is_apart, possible_bridges, reach
 from slabs import Sheet, area, edges
@@ -294,6 +295,10 @@ def plans_for(draw_job, seed):
     """Checks a job with no limit on length, and then with one at or just under a bridge's."""
     rng = random.Random(seed)
     job = draw_job(rng)
+    # An opening that lies inside another is refused. The job cuts just the same without it.
+    while pair := nested.first_nested(job["openings"]):
+        nested.check_refusal(job)
+        del job["openings"][pair[0]]
     possible = possible_bridges(job)
     plans = [check_job(job, possible)]
     if bridges := plans[0]["bridges"]:

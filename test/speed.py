@@ -10,6 +10,8 @@ import os
 import random
 import subprocess
 
+from slabs import edges
+
 MAX_SLOWDOWN = 15
 
 
@@ -43,12 +45,22 @@ def within_one_island(rng, rows):
         corners = [(0, 0), (20_000, 0), (10_000, 20_000)]
         return [[x + dx + rng.randint(0, 6000), y + dy + rng.randint(0, 6000)] for dx, dy in corners]
 
+    def is_inside(inner, outer):
+        return all(
+            (x1 - x0) * (y - y0) > (y1 - y0) * (x - x0) for x, y in inner for (x0, y0), (x1, y1) in edges(outer)
+        )
+
+    def pair(x, y):
+        """If one lies inside the other, it would be refused, and adds nothing to what's cut."""
+        a, b = triangle(x, y), triangle(x, y)
+        return [one for one, other in ((a, b), (b, a)) if not is_inside(one, other)]
+
     def square(margin):
         low, high = -margin, rows * 30_000 + margin
         return [[low, low], [high, low], [high, high], [low, high]]
 
     places = range(0, rows * 30_000, 30_000)
-    shapes = [{"outline": triangle(x, y)} for x in places for y in places for _ in range(2)]
+    shapes = [{"outline": outline} for x in places for y in places for outline in pair(x, y)]
     return [{"outline": square(2000), "holes": [square(1000)]}, *shapes]
 
 
