@@ -78,4 +78,4 @@ Those proofs are about where a bridge is placed and which pieces it's between. I
 - The outlines, and the geometry that the checks rely on.
 - The printing, including that the SVGs and the report are the exact plan rounded to thousandths. The checks run before that rounding.
 
-src/model.tests compares plans with a search of every square on a grid, and tears each bridge in turn. test/slanted.py, which needs python3, checks leaning letters, tangled polygons and crowded openings in all four formats, with exact geometry and a search for bridges of its own. Where a corridor has more than 64 places for a bridge, that search tries enough to find the shortest, but could miss room for a second. src/nesting.tests and test/nested.py compare the refusal of nested openings with slow models, on a grid and on slanted shapes. test/speed.py checks that jobs with many slanted crossings aren't far slower than square ones.
+src/model.tests compares plans with a search of every square on a grid, and tears each bridge in turn. test/slanted.py, which needs python3, checks leaning letters, tangled polygons and crowded openings in all four formats, with exact geometry and a search for bridges of its own. Where a corridor has more than 64 places for a bridge, that search tries enough to find the shortest, but could miss room for a second. src/nesting.tests and test/nested.py compare the refusal of nested openings with slow models, on a grid and on slanted shapes. test/speed.py checks that jobs with many slanted crossings, and pages of thousands of letters, aren't far slower than a square lattice.

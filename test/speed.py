@@ -1,7 +1,8 @@
 #!/usr/bin/env python3
-"""Checks that exact areas don't make a job with many slanted crossings crawl.
+"""Checks that neither exact areas nor the search for nested openings make a large job crawl.
 
-Each crossing can bring a new denominator, so an area may run to a million digits. A job's CPU time
+Each slanted crossing can bring a new denominator, so an area or a load may run to a million digits.
+A page has too many letters to try each against the others, or against a long border. A job's CPU time
 for each corner that it cuts is compared with a square lattice's, so as not to depend on the machine.
 """
 import json
@@ -64,8 +65,15 @@ def within_one_island(rng, rows):
     return [{"outline": square(2000), "holes": [square(1000)]}, *shapes]
 
 
-def seconds_per_corner(openings):
-    job = json.dumps({"bridge_width": 300, "openings": openings})
+def page(rng, rows, has_border):
+    """Letters that are apart, and perhaps a round border with thousands of corners."""
+    letters = rings(rng, rows, pitch=50_000, radius=20_000, corners=5)
+    [border] = rings(rng, 1, pitch=0, radius=rows * 110_000, corners=2000)
+    return letters + [border] * has_border
+
+
+def seconds_per_corner(openings, **options):
+    job = json.dumps({"bridge_width": 300, "openings": openings, **options})
     started = os.times().children_user
     result = subprocess.run([os.environ["PROGRAM"], "-f", "json"], input=job, capture_output=True, text=True)
     seconds = os.times().children_user - started
@@ -81,10 +89,14 @@ def main():
         "slanted lattice": lattice(rng, 120, wobble=1000),
         "overlapping rings": rings(rng, 40, pitch=30_000, radius=20_000, corners=8),
         "shapes within one island": within_one_island(rng, rows=80),
+        "page": page(rng, rows=80, has_border=False),
+        "page with a border": page(rng, rows=80, has_border=True),
     }
     slowdowns = {name: round(seconds_per_corner(job) / usual, 1) for name, job in jobs.items()}
+    never_large = seconds_per_corner(jobs["slanted lattice"], large_island_area=10**15)
+    slowdowns["slanted lattice whose loads are all small"] = round(never_large / usual, 1)
     print(slowdowns)
-    assert max(slowdowns.values()) <= MAX_SLOWDOWN, "a slanted job is far slower than a square one"
+    assert max(slowdowns.values()) <= MAX_SLOWDOWN, "a job is far slower than a square lattice"
 
 
 if __name__ == "__main__":
