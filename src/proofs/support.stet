@@ -56,6 +56,4 @@ proof fn carries_only_itself(supports: [Support], weights: [Int], island: Int) {
   claim load_of(supports, weights, island) == weights[island]
 
   changes_one_share(supports, weights, island, 0, island)
-  rest = weights.with_item_at(island, 0)
-  sum_bounds(range_list(0, rest.size), each => share(supports, rest, each, island), 0, 0)
 }
