@@ -59,7 +59,7 @@ The proofs start from the islands and the corridors that the program finds. A co
 - No island is marked unsupported while a corridor has room for a bridge from it to the frame, or to an island that's held.
 - In each corridor, however its walls slant, a bridge is found if one fits, and none that's a unit shorter would fit.
 - Every bridge is placed between sides that are `bridge_width` apart, and its length is at most `max_bridge_length`.
-- A large island that gets no warning has another route to the frame, through a second bridge, which may be a neighbor's. So no one tear drops `large_island_area` or more with no warning. This proof counts each area in a load to 18 decimal places, and a closer call is only tested. That the route leaves the island apart from its first bridge is only tested too, and so is that a warning is deserved.
+- An island that's large by its own area or its load, and gets no warning, has another route to the frame, through a second bridge, which may be a neighbor's. This proof rounds each area in a load down to 18 decimal places, and a closer call is only tested. That the route leaves the island apart from its first bridge is only tested too, and so is that a warning is deserved.
 - Lines are crossed exactly, with no rounding or overflow.
 
 Those proofs are about where a bridge is placed and which pieces it's between. Its outline is left to the checks below.

@@ -136,6 +136,8 @@ pub fn loads(supports: [Support], weights: [Weight]) -> List<Weight> {
   pieces = List<Size>.filled_by(supports.size, piece => piece)
   furthest_first = pieces.sorted_by(piece => -(supports[piece].depth() else 0))
   var totals = copy weights
+
+  // This is the weight at each piece that hasn't been handed on yet.
   spec var rest: [Int] = weights
   for at, piece in furthest_first {
     invariant rest.size == weights.size
