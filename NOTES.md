@@ -1,7 +1,8 @@
 # Notes
 
 ## Open questions about the spec
-None.
+- Should other spellings of black and red, such as `rgb(0,0,0)` or `currentColor`, be read? Only those that the ticket lists are, and the rest are refused as another fill.
+- Where two curves graze, rounding their corners can pinch off a speck of material, a few hundredths of a mm thick. Today's rules make it an island, so it may be named as unsupported. Should such specks be cut away without a word?
 
 ## Rules that must always hold
 1. Nothing falls out unannounced: every island is tied to the frame, or is named as unsupported.
@@ -12,6 +13,8 @@ None.
 6. A large island with no warning has a real second support: another bridge on it, clear of its first, that keeps it in if the first tears.
 7. If any one bridge tears, the islands that come loose total less than `large_island_area`, or none come loose, or a warning names the island that this bridge holds.
 8. A job is refused for an opening inside another exactly when it has one.
+9. Artwork is cut as it's drawn, or is refused. Every point that's over 0.02 mm from the black shapes' true edges is open or bridged in the cutting file exactly when it's black, at any scale.
+10. No bridge reaches over 0.02 mm into a red shape as it's drawn.
 
 ## Other rules
 - The frame is all the material around the openings, without end.
@@ -19,7 +22,7 @@ None.
 - A speck that's held only by the side of a bridge is unsupported.
 - Material that's held only by a corner is an island.
 - A polygon that crosses itself covers all that it winds around. One with no area is refused, and so are holes that stick out of their outline or leave nothing of it.
-- The refusal of an opening inside another comes after all the others. It names the first such opening and the first that it lies inside, by position even if they have names.
+- The refusal of an opening inside another comes after all the others. It names the first such opening and the first that it lies inside, in a JSON job by position even if they have names.
 - Islands are numbered by their lowest corners, from bottom to top and then from left to right. An island's area leaves out the openings in it.
 - A bridge's sides are at whole numbers. Its length is the longest line along it, rounded up.
 - Each end of a bridge lies on one unbroken stretch of edge, which may slant, bend or step, but not double back. The material behind it may be of any thickness, but another opening mustn't touch it.
@@ -32,3 +35,17 @@ None.
 - A second bridge keeps half the island's width or height from the box around the first if it can, or else a quarter, and so on down to one unit. Failing that, it keeps one unit, along x or y, from the first bridge itself.
 - A neighbor's bridge stands in for an island's second if it leads to the frame another way, and keeps the widest of those spacings that a new bridge could. Two second bridges across the same corridor keep a unit apart.
 - A large island with no room for a second bridge, and none to stand in, gets a warning, and the exit code stays 0.
+
+## Other rules for artwork
+- A unit in the rules above is a hundredth of a mm. Corners are rounded from the page's top left, with halves going right and down, and then y is turned up.
+- A curve has a corner wherever it reaches furthest along x or y, so one that only grazes the page's edge is refused.
+- An option is plain digits with at most two after the point, so `2.500` and `1e1` are refused.
+- A file may be in UTF-8, in UTF-16 with a byte-order mark, or in ISO-8859-1 if it says so. It needn't name SVG's namespace. Its DOCTYPE may declare entities of plain text, but no default attributes.
+- An editor's own element is one in another namespace. It's skipped with all that's in it, and isn't counted in the names of SVG's elements.
+- A shape's lengths may have the page's units, `pc` or `%`. `preserveAspectRatio` is obeyed, and a link (`a`) is a group.
+- The paint `transparent` is no paint, and a stroke of no width isn't visible. A `line` with no stroke, and `text` with no characters, paint nothing.
+- A mistake in an element, or a clip or a mask on it, is passed over if nothing in it paints. A filter or a marker can paint by itself, so it's refused even on an unpainted shape.
+- Scripts and animations are refused anywhere, as style sheets are. So, where they'd show, are `switch`, conditions such as `systemLanguage`, blend modes, a background or a transform on the page, and transforms or geometry in `style`. Other properties are ignored.
+- A painted shape has no area if its size is zero, if it lies along one line, or if rounding leaves nothing of it. A part of a larger path that has no area is ignored, even off the page.
+- A shape is refused if its numbers reach past 10,000 km on their way to the page, even if they cancel out, since it couldn't be placed exactly enough.
+- Artwork with no black shape gives an empty plan, as a job with no openings does.
