@@ -12,15 +12,27 @@ pub type Ring = List<Edge>
 // starts at its lowest vertex.
 pub type Region { pub readonly rings: List<Ring> }
 
+// A point is filled if the edges wind around it at all, or only if they do an odd number of times.
+pub type FillRule = nonzero | evenodd
+
 // Everything that the polygon winds around, in either direction.
 pub fn Region.of_polygon(corners: [Point], shape: Int? = none) -> Region {
+  Region.enclosed_by(polygon_edges(corners, shape))
+}
+
+// What the polygons fill between them, so that one may be a hole in another.
+pub fn Region.of_polygons(polygons: [List<Point>], rule: FillRule, shape: Int? = none) -> Region {
+  overlay(polygons.flat_map(corners => polygon_edges(corners, shape)), [], rule)
+}
+
+fn polygon_edges(corners: [Point], shape: Int?) -> List<Edge> {
   var edges = List<Edge>()
   for i, corner in corners {
     next = corners[(i + 1) % corners.size]
     if next != corner { edges.push(Edge { ..Edge.between(corner, next), shape }) }
   }
 
-  Region.enclosed_by(edges)
+  edges
 }
 
 // The edges have to form closed paths.
@@ -28,7 +40,8 @@ pub fn Region.enclosed_by(edges: [Edge]) -> Region { overlay(edges, []) }
 
 // The same, for edges that have been arranged already.
 pub fn Region.of_arranged(edges: [Edge], arrangement: Arrangement) -> Region {
-  Region { rings: trace_rings(arrangement.vertices, find_borders(arrangement, edges, edges.size)) }
+  borders = find_borders(arrangement, edges, edges.size, :nonzero)
+  Region { rings: trace_rings(arrangement.vertices, borders) }
 }
 
 pub fn Region.union(regions: [Region]) -> Region {
@@ -73,7 +86,7 @@ pub data Gap { left: Int, right: Int, bottom: Vertex, top: Vertex }
 pub fn gaps(own: [Edge], avoided: [Edge]) -> List<Gap> {
   edges = own + avoided
   arrangement = sweep.arrange(edges)
-  sides = find_sides(arrangement, edges, own.size)
+  sides = find_sides(arrangement, edges, own.size, :nonzero)
   Arrangement { vertices, segments, cells } = arrangement
   cells.filter_map(cell => {
     (left, right) = (segments[cell.left].sources[0], segments[cell.right].sources[0])
@@ -83,21 +96,32 @@ pub fn gaps(own: [Edge], avoided: [Edge]) -> List<Gap> {
 }
 
 // What the kept edges wind around, and the removed edges don't.
-fn overlay(kept: [Edge], removed: [Edge]) -> Region {
+fn overlay(kept: [Edge], removed: [Edge], rule: FillRule = :nonzero) -> Region {
   edges = kept + removed
   arrangement = sweep.arrange(edges)
-  Region { rings: trace_rings(arrangement.vertices, find_borders(arrangement, edges, kept.size)) }
+  borders = find_borders(arrangement, edges, kept.size, rule)
+  Region { rings: trace_rings(arrangement.vertices, borders) }
 }
 
 // How many times the kept and the removed edges wind around a point.
 type Winding { kept: Int = 0, removed: Int = 0 }
 
-fn Winding.is_inside(self) -> Bool { @kept != 0 and @removed == 0 }
+fn Winding.is_inside(self, rule: FillRule) -> Bool {
+  @removed == 0 and match rule {
+    :nonzero => @kept != 0
+    :evenodd => @kept % 2 != 0
+  }
+}
 
 // Whether the region is on each side of a segment.
 type Sides { left: Bool, right: Bool }
 
-fn find_sides(arrangement: Arrangement, edges: [Edge], kept_count: Int) -> List<Sides> {
+fn find_sides(
+  arrangement: Arrangement,
+  edges: [Edge],
+  kept_count: Int,
+  rule: FillRule,
+) -> List<Sides> {
   var sides = List<Sides>(), right_of = List<Winding>()
   for segment in arrangement.segments {
     left = if segment.left is some(neighbor) { right_of[neighbor] } else { Winding {} }
@@ -108,7 +132,7 @@ fn find_sides(arrangement: Arrangement, edges: [Edge], kept_count: Int) -> List<
     }
 
     right_of.push(right)
-    sides.push(Sides { left: left.is_inside(), right: right.is_inside() })
+    sides.push(Sides { left: left.is_inside(rule), right: right.is_inside(rule) })
   }
 
   sides
@@ -117,9 +141,14 @@ fn find_sides(arrangement: Arrangement, edges: [Edge], kept_count: Int) -> List<
 // A segment of an arrangement that has the region on just one side, directed so that's its left.
 type Border { from: Int, to: Int, line: Line, shape: Int? }
 
-fn find_borders(arrangement: Arrangement, edges: [Edge], kept_count: Int) -> List<Border> {
+fn find_borders(
+  arrangement: Arrangement,
+  edges: [Edge],
+  kept_count: Int,
+  rule: FillRule,
+) -> List<Border> {
   var borders = List<Border>()
-  for i, sides in find_sides(arrangement, edges, kept_count) {
+  for i, sides in find_sides(arrangement, edges, kept_count, rule) {
     if sides.left == sides.right { continue }
     segment = arrangement.segments[i]
     shape = edges[segment.sources[0]].shape

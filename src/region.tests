@@ -57,3 +57,18 @@ test "a union and a difference of tangled polygons hold the right points" (seed:
       == if (is_in[0] or is_in[1]) and not is_in[2] { 1 } else { 0 }
   }
 }
+
+test "the fill rule decides whether a polygon inside another is a hole" {
+  outer: List<Point> = [(0, 0), (10, 0), (10, 10), (0, 10)]
+  inner: List<Point> = [(2, 2), (6, 2), (6, 6), (2, 6)]
+  expect Region.of_polygons([outer, inner], :nonzero).area() == Fraction(100)
+  expect Region.of_polygons([outer, inner], :evenodd).area() == Fraction(84)
+  expect Region.of_polygons([outer, inner.reversed()], each(FillRule.all)).area() == Fraction(84)
+  expect Region.of_polygons([outer, outer], :evenodd).is_empty()
+}
+
+test "the fill rule decides whether a polygon's own loop is a hole" {
+  looped: List<Point> = [(0, 0), (4, 0), (4, 4), (2, 4), (2, 2), (6, 2), (6, 6), (0, 6)]
+  expect Region.of_polygons([looped], :nonzero).area() == Fraction(32)
+  expect Region.of_polygons([looped], :evenodd).area() == Fraction(28)
+}
