@@ -1,0 +1,73 @@
+fn element_with(attributes: Str) -> Element {
+  xml.parse("<svg><g {attributes}/></svg>").elements[1]
+}
+
+// Each element is inside the one before.
+fn style_of(layers: [Str]) -> Style {
+  var style = Style()
+  for attributes in layers { style = style.changed_by(Declared(element_with(attributes))) }
+  style
+}
+
+test "a style beats an attribute, which beats what's inherited" {
+  expect style_of([""]).ink() is :black
+  red = each(
+    "fill=' RED '",
+    "style='FILL : #F00;' fill='white'",
+    "style='fill:blue;fill:#ff0000'",
+    "style='fill:red ! important;fill:blue'",
+    `style='fill:red;/* ;fill:blue */font-family:"a!;fill:blue"'`,
+  )
+  expect style_of(["fill='blue'", red]).ink() is :red
+  expect style_of([red, "", "fill='blue' style='fill:inherit'"]).ink() is :red
+}
+
+test "any other fill is refused" {
+  fill = each("white", "#000001", "url(#a)", "currentColor", "rgb(0,0,0)", "")
+  expect style_of(["fill='{fill}'"]).ink() fails Fault { .. }
+}
+
+test "paint counts unless it's wholly transparent" {
+  expect not style_of([
+    each("fill='none'", "fill='transparent'", "fill-opacity='0'", "fill-opacity='-1'"),
+    "",
+  ]).has_fill()
+  expect style_of(["fill-opacity='0'", "fill-opacity='.001'"]).has_fill()
+  expect style_of(["stroke='red' stroke-width='0'", "stroke-width='1em'"]).has_stroke()
+  expect not style_of([
+    "stroke='red'",
+    each("stroke='none'", "stroke-width='0mm'", "stroke-opacity='0'"),
+  ]).has_stroke()
+}
+
+test "each marker is inherited by itself" {
+  expect style_of(["style='marker:url(#a)'", "marker-start='none'"]).has_marker()
+  expect not style_of(["marker-end='url(#a)'", "style='marker:none'"]).has_marker()
+}
+
+fn effect_of(attributes: Str) -> Text? {
+  element = element_with(attributes)
+  Declared(element).effect_on(element)
+}
+
+test "an effect counts only where it's applied" {
+  expect effect_of("clip-path='url(#a)'") == "clip-path"
+  expect effect_of("style='transform:scale(2)'") == "transform"
+  expect effect_of("transform='scale(2)' transform-origin='center'") == "transform-origin"
+  expect effect_of("x='1' transform-origin='center' mask='url(#a)' style='mask:none'") is none
+  expect effect_of("style='mix-blend-mode:normal;enable-background:new;isolation:isolate'") is none
+}
+
+test "a value that can't be read is refused" {
+  attributes = each(
+    "fill-rule='odd'",
+    "fill-opacity='x'",
+    "visibility='no'",
+    "style='fill'",
+    `style='\66ill:red'`,
+  )
+  expect style_of([attributes]) fails Fault { .. }
+  expect Declared(element_with(each("display='no'", "opacity='1px'"))).hides_all() fails Fault {
+    ..,
+  }
+}
