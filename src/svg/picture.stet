@@ -1,0 +1,231 @@
+// Finds the black and red shapes in an SVG document, and refuses anything else that would show.
+import ../geometry { Point }
+import ../page { Page }
+import ../region { FillRule }
+import ./fault { Fault }
+import ./outline { Figure }
+import ./pen { Pen, TooFar }
+import ./style { Declared, Ink, Style }
+import ./transform { Transform }
+import ./viewport { Viewport }
+import ./xml { Document, Element }
+
+const svg_namespace = "http://www.w3.org/2000/svg"
+const html_namespace = "http://www.w3.org/1999/xhtml"
+
+pub data Shape { name: Text, ink: Ink, rule: FillRule, polygons: List<List<Point>> }
+pub data Picture { page: Page, shapes: List<Shape> }
+pub data Refusal { name: Text, fault: Fault }
+
+type Kind = group | shape(Figure) | line | text | use | unseen | style_sheet | moving | other
+
+fn kind_of(tag: Str) -> Kind {
+  if Figure.from_name(tag) is some(figure) { return :shape(figure) }
+  match tag {
+    "g" | "a" => :group
+    "line" => :line
+    "text" | "flowRoot" => :text
+    "use" => :use
+    "title" | "desc" | "metadata" | "defs" | "symbol" | "view" | "cursor" => :unseen
+    "clipPath" | "mask" | "filter" | "marker" | "font" | "font-face" | "color-profile" => :unseen
+    "pattern" | "linearGradient" | "radialGradient" => :unseen
+    "style" => :style_sheet
+    "script" | "set" | "discard" | "animate" => :moving
+    "animateColor" | "animateMotion" | "animateTransform" => :moving
+    else => :other
+  }
+}
+
+// What an element passes on to those inside it.
+type Context {
+  style: Style = Style(),
+  to_page: Transform,
+  in_text: Int? = none,       // This is the text element that they're part of.
+  obstacle: Refusal? = none,  // This only counts if one of them paints.
+}
+
+type Walk { elements: [Element], names: List<Text>, viewport: Viewport, shapes: List<Shape> = [] }
+
+pub fn Picture.new(document: Document) -> Picture {
+  elements = document.elements
+  names = names_of(elements)
+  if elements[0].tag != "svg" or not is_svg(elements, 0) {
+    fail Refusal {
+      name: names[0],
+      fault: Fault("isn't an SVG page", "save the artwork as plain SVG"),
+    }
+  }
+
+  refuse_rules(document, names)
+  viewport = Viewport(elements[0]) catch fault { fail Refusal { name: names[0], fault } }
+  var walk = Walk { elements, names, viewport }, contexts = List<Context?>()
+  outermost = Context { to_page: viewport.to_page }
+  for i, element in elements {
+    outer: Context? = if element.parent is some(parent) { contexts[parent] } else { outermost }
+    contexts.push(walk.visit(i, outer) catch Fault(fault) { fail walk.refusal(i, fault) })
+  }
+
+  Picture { page: viewport.page, shapes: walk.shapes }
+}
+
+// A file that's written by hand may name no namespace at all.
+fn is_svg(elements: [Element], at: Int) -> Bool {
+  namespace = elements[at].namespace
+  namespace == svg_namespace or (namespace.is_empty() and elements[0].namespace.is_empty())
+}
+
+fn names_of(elements: [Element]) -> List<Text> {
+  var names = List<Text>(), counts = Map<(Bool, Text), Int>()
+  for i, element in elements {
+    edit count = counts.get_or_insert((is_svg(elements, i), element.tag), 0)
+    count += 1
+    id = element.attributes.get("id") else ""
+    names.push(if id.is_empty() { "{element.tag} {count}" } else { id })
+  }
+
+  names
+}
+
+// Style sheets, scripts and animations can change any element, even from where nothing is drawn.
+fn refuse_rules(document: Document, names: [Text]) {
+  style_sheet =
+    Fault("is a style sheet", "remove it, and give each shape its own attributes or style")
+  if document.instructions.has("xml-stylesheet") {
+    fail Refusal { name: "xml-stylesheet", fault: style_sheet }
+  }
+
+  for i, element in document.elements {
+    if not is_svg(document.elements, i) and element.namespace != html_namespace { continue }
+    kind = kind_of(element.tag)
+    relation = (element.attributes.get("rel") else "").lower_ascii()
+    if kind is :style_sheet or (element.tag == "link" and relation.contains("stylesheet")) {
+      fail Refusal { name: names[i], fault: style_sheet }
+    }
+
+    if kind is :moving
+        or element.attributes.any((name, _) => name.starts_with("on") and not name.has(':')) {
+      fail Refusal { name: names[i], fault: Fault("runs a script or an animation", "remove that") }
+    }
+  }
+}
+
+fn Walk.refusal(self, at: Int, fault: Fault) -> Refusal { Refusal { name: @names[at], fault } }
+
+// Takes what the element itself paints. There's no context where nothing can show.
+fn Walk.visit(edit self, at: Int, around: Context?) -> Context? {
+  outer = try around
+  kind = if at == 0 { Kind.group } else { kind_of(@elements[at].tag) }
+  if kind is :unseen or not is_svg(@elements, at) { return none }
+  own = Declared(@elements[at])
+  if own.hides_all() { return none }
+  context = @enter(at, own, outer)
+  is_visible = context.style.is_visible
+  if is_visible and own.has_filter() { fail Fault("has a filter", "remove the filter") }
+  if kind is :text or context.in_text is not none { return @visit_text(at, context) }
+  match kind {
+    :group => return context
+    :shape(figure) => if is_visible { @paint(at, figure, context) }
+    :line => if is_visible { refuse_lines(context.style, takes_markers: true) }
+    :use => if is_visible or @may_show_itself(at) {
+      fail Fault("is a copy of another element", "unlink it, or remove it")
+    }
+    else => {
+      fault = Fault(
+        "{@elements[at].tag} elements can't be cut",
+        "replace it with plain shapes, or remove it",
+      )
+      if is_visible { fail fault }
+      return Context { ..context, obstacle: @refusal(at, fault) }
+    }
+  }
+
+  none
+}
+
+fn Walk.enter(self, at: Int, own: Declared, outer: Context) -> Context {
+  element = @elements[at]
+  var context = Context { ..outer, style: outer.style.changed_by(own) }
+  if element.attributes.get("transform") is some(text) {
+    inner = transform.parse(text)
+      else fail fault.broken("transform", "a list such as translate(5 8) scale(2)")
+    context.to_page = outer.to_page.after(inner)
+  }
+
+  if find_obstacle(element, own) is some(found) { context.obstacle = @refusal(at, found) }
+  context
+}
+
+fn find_obstacle(element: Element, own: Declared) -> Fault? {
+  if own.effect_on(element) is some(property) {
+    return Fault(
+      "its {property} could change the picture",
+      "remove that, and draw the result as plain shapes",
+    )
+  }
+
+  for condition in ["requiredFeatures", "requiredExtensions", "systemLanguage"] {
+    if element.attributes.has(condition) {
+      return Fault("only some viewers show it", "remove its {condition}")
+    }
+  }
+
+  // SVG 1.1 ignores this, but browsers obey it.
+  if element.parent is none and element.attributes.has("transform") {
+    return Fault("the page has a transform", "move that to a group")
+  }
+
+  none
+}
+
+fn Walk.visit_text(self, at: Int, context: Context) -> Context {
+  (element, style) = (@elements[at], context.style)
+  text = context.in_text else at
+  has_letters = element.has_text or element.tag is "tref" | "altGlyph"
+  if has_letters and style.is_visible and (style.has_fill() or style.has_stroke()) {
+    fail @refusal(text, Fault("is text", "convert it to paths, or remove it"))
+  }
+
+  Context { ..context, in_text: text }
+}
+
+// A hidden `use` still shows any part of its original that says that it's visible.
+fn Walk.may_show_itself(self, at: Int) -> Bool {
+  @elements[at].attributes.any((name, link) => {
+    if name != "href" and not name.ends_with(":href") { return false }
+    id = link.strip_prefix("#") else return true
+    first = @elements.find_where(element => element.attributes.get("id") == id) else return false
+    @elements[first..@elements[first].end].any(
+      element => element.tag == "use" or Declared(element).is_visible() == true
+    )
+  })
+}
+
+fn refuse_lines(style: Style, takes_markers: Bool) {
+  if style.has_stroke() {
+    fail Fault("has a stroke", "convert the stroke to a path, or remove it")
+  }
+
+  if takes_markers and style.has_marker() {
+    fail Fault("has a marker", "convert the marker to a path, or remove it")
+  }
+}
+
+fn Walk.paint(edit self, at: Int, figure: Figure, context: Context) {
+  style = context.style
+  refuse_lines(style, takes_markers: figure is :path | :polygon | :polyline)
+  if not style.has_fill() { return }
+  if context.obstacle is some(refusal) { fail refusal }
+  ink = style.ink()
+  polygons = @trace(at, figure, context.to_page) catch TooFar(_) {
+    fail Fault("its numbers are too large", "keep it within 100 m of the page's bottom left corner")
+  }
+
+  @shapes.push(Shape { name: @names[at], ink, rule: style.fill_rule, polygons })
+}
+
+fn Walk.trace(self, at: Int, figure: Figure, to_page: Transform) -> List<List<Point>> {
+  var pen = Pen(to_page)
+  outline.draw(figure, @elements[at], @viewport.size, edit pen)
+  pen.polygons()
+    .map(points => points.map(point => @viewport.page.corner_near(point) else fail TooFar {}))
+}

@@ -1,0 +1,97 @@
+const box = "width='9' height='9'"
+
+// The names of the shapes that are read, or of the element that's refused.
+fn outcome_of(source: Str) -> Text {
+  picture = Picture(xml.parse(source)) catch Refusal(refusal) { return "refused {refusal.name}" }
+  picture.shapes.map(shape => shape.name).join(", ")
+}
+
+fn outcome(content: Str, root: Str = "") -> Text {
+  outcome_of("<svg xmlns='{svg_namespace}' xmlns:ed='urn:editor' {box} {root}>{content}</svg>")
+}
+
+test "a shape is named by its id, or by its place among all the file's elements of its kind" {
+  expect outcome("<defs><rect/></defs><ed:rect/><rect id='a'/><circle/><a><rect id=''/></a>")
+    == "a, circle 1, rect 3"
+}
+
+test "SVG's namespace may have a prefix, or be left out" {
+  expect outcome_of("<s:svg xmlns:s='{svg_namespace}' {box}><rect/><s:rect/></s:svg>") == "rect 1"
+  expect outcome_of("<svg {box}><rect/></svg>") == "rect 1"
+  expect outcome_of("<svg xmlns='urn:other' {box}/>") == "refused svg 1"
+  expect outcome_of("<html {box}/>") == "refused html 1"
+}
+
+test "definitions and editors' elements are skipped with all that's in them" {
+  tag = each(
+    "defs",
+    "metadata",
+    "symbol",
+    "clipPath",
+    "mask",
+    "marker",
+    "pattern",
+    "ed:layer",
+    "ed:style",
+  )
+  expect outcome("<{tag}><rect fill='white'/><text>A</text></{tag}>") == ""
+}
+
+test "whatever would be refused is skipped if it's hidden" {
+  element = each(
+    "<rect id='x' fill='white'/>",
+    "<line id='x' stroke='red'/>",
+    "<path id='x' d='M'/>",
+    "<path id='x' fill='none' marker-end='url(#m)'/>",
+    "<rect id='x' fill='none' filter='url(#f)'/>",
+    "<text id='x'> <tspan>A</tspan></text>",
+    "<image id='x'/>",
+    "<use id='x' fill='none' href='#y'/>",
+    "<svg id='x'><rect/></svg>",
+    "<switch id='x'><rect/></switch>",
+    "<g id='x' clip-path='url(#c)'><g><rect clip-path='none'/></g></g>",
+    "<rect id='x' systemLanguage='fr'/>",
+    "<circle id='x' r='1e9'/>",
+  )
+  hidden = each("display='none'", "style='opacity:0'", "visibility='hidden'")
+  expect outcome(element) == "refused x"
+  expect outcome("<g {hidden}>{element}</g>") == ""
+}
+
+test "only visibility can be turned back on from inside" {
+  shown = "<rect id='a' visibility='visible' display='inline' opacity='1'/>"
+  expect outcome("<g visibility='hidden'>{shown}</g>") == "a"
+  expect outcome("<g {each("display='none'", "opacity='0'")}>{shown}</g>") == ""
+  expect outcome("<svg visibility='hidden'>{shown}</svg>") == "refused svg 2"
+  expect outcome("<defs>{shown}</defs><use href='#a' visibility='hidden'/>") == "refused use 1"
+  expect outcome("<text fill='none'><tspan fill='red'>A</tspan></text>") == "refused text 1"
+}
+
+test "what paints nothing is skipped" {
+  element = each(
+    "<rect fill='none'/>",
+    "<line x2='5'/>",
+    "<text> </text>",
+    "<text fill='none'>A</text>",
+    "<g mask='url(#m)'/>",
+  )
+  expect outcome(element) == ""
+  expect outcome("<rect marker-end='url(#m)' ed:fill='white'/>") == "rect 1"
+}
+
+test "style sheets, scripts and animations are refused anywhere" {
+  tag = each("style", "script", "set", "animateTransform")
+  expect outcome("<defs display='none'><{tag}/></defs>") == "refused {tag} 1"
+  expect outcome("<?xml-stylesheet href='a.css'?>") == "refused xml-stylesheet"
+  expect outcome("<link xmlns='{html_namespace}' rel='stylesheet'/>") == "refused link 1"
+}
+
+test "the page itself may not change the picture" {
+  root =
+    each("transform='scale(2)'", "style='background:black'", "style='width:5mm'", "onload='f()'")
+  expect outcome("<rect/>", root) == "refused svg 1"
+}
+
+test "groups may nest to any depth" {
+  expect outcome("{"<g>".repeat(20_000)}<rect/>{"</g>".repeat(20_000)}") == "rect 1"
+}
