@@ -2,11 +2,17 @@
 import json { Json }
 import ./geometry { Length, Point }
 import ./nesting { Layers, Nested }
+import ./page { Page }
 import ./region { Region }
 import ./stencil { Island }
 
 // Unless the job says otherwise, a load is large from a square of this many bridge widths.
 const large_island_widths = 10
+
+pub fn usual_large_area(bridge_width: Length) -> Int { (large_island_widths * bridge_width).pow(2) }
+
+// No bridge could be longer.
+pub const any_length = 2 * geometry.max_coordinate
 
 type Polygon = List<Point> where it.size >= 3, "needs at least three corners"
 type Area = Int where it >= 0
@@ -15,7 +21,7 @@ data Shape is Json { name: Text?, outline: Polygon, holes: List<Polygon> = [] }
 
 data JobFile is Json {
   bridge_width: Length,
-  max_bridge_length: Length = 2 * geometry.max_coordinate,
+  max_bridge_length: Length = any_length,
   large_island_area: Area?,
   openings: List<Shape>,
   protected: List<Shape> = [],
@@ -28,6 +34,7 @@ pub data Job {
   open: Region,
   protected: Region,
   opening_names: List<Text>,  // They're indexed by the `shape` of an edge of `open`.
+  page: Page? = none,         // Only artwork has one.
 }
 
 pub fn Job.opening_around(self, island: Island) -> Str {
@@ -44,7 +51,7 @@ pub fn parse(source: [u8]) -> Job {
   Job {
     bridge_width: file.bridge_width,
     max_bridge_length: file.max_bridge_length,
-    large_island_area: file.large_island_area else (large_island_widths * file.bridge_width).pow(2),
+    large_island_area: file.large_island_area else usual_large_area(file.bridge_width),
     open: openings.union(),
     protected: Region.union(details),
     opening_names: List.filled_by(

@@ -1,11 +1,13 @@
 // The command: reads a job, plans its bridges and prints the result.
 import cli
 import io
+import ./artwork { Sizes }
 import ./drawing
 import ./exact
-import ./job { Job }
+import ./job { InvalidJob, Job }
 import ./plan { Plan }
 import ./report
+import ./svg/encoding
 
 const program = "stencil-bridges"
 
@@ -13,16 +15,37 @@ const exit_unsupported = 1
 const exit_bad_input = 2
 const exit_lost_output = 3
 
-// Finds the islands that would fall out of a stencil, and ties them back with bridges. JOB is a
-// JSON file, or standard input if it's left out. Exits with 1 if an island is unsupported.
+// Finds the islands that would fall out of a stencil, and ties them back with bridges. JOB is
+// SVG artwork or a JSON file, or standard input if it's left out. Exits with 1 if an island is
+// unsupported.
 data Options {
   job: cli.FileOrDash?,
   format: Format = :report,  // what to print
+  bridge_width: Text?,       // how wide every bridge is; artwork needs this
+  max_bridge_length: Text?,  // for artwork, how long a bridge may be
+  large_island_area: Text?,  // for artwork, the load that calls for a second bridge
 }
 
 type Format = report | json | svg | preview
 
-Options is cli.Cli { job as "JOB", format as "-f --format" }
+Options is cli.Cli {
+  job as "JOB",
+  format as "-f --format",
+  bridge_width as "--bridge-width MM",
+  max_bridge_length as "--max-bridge-length MM",
+  large_island_area as "--large-island-area MM2"
+}
+
+fn read_job(source: [u8], options: Options) -> Job {
+  Options { bridge_width, max_bridge_length, large_island_area, .. } = options
+  sizes = Sizes { bridge_width, max_bridge_length, large_island_area }
+  if encoding.is_markup(source) { return artwork.parse(source, sizes) }
+  if sizes.first_given() is some(option) {
+    fail InvalidJob { message: "{option}: is only for SVG artwork; set it in the JSON job instead" }
+  }
+
+  job.parse(source)
+}
 
 fn render(format: Format, given: Job, planned: Plan) -> Text {
   match format {
@@ -51,7 +74,7 @@ fn main() -> u8 {
     return complain(exit_bad_input, "{e}")
   }
 
-  given = job.parse(source) catch e { return complain(exit_bad_input, e.message) }
+  given = read_job(source, options) catch e { return complain(exit_bad_input, e.message) }
   planned = Plan(given)
   io.with_stdout(add => add(render(options.format, given, planned))) catch e {
     return complain(exit_lost_output, "the output is incomplete: {e}")

@@ -356,3 +356,81 @@ test "a reader that goes away ends the tool with 141" with scenarios {
     expect process.wait_for_exit(1m) == 141
   })
 }
+
+test "artwork's JSON is exact, in hundredths of a mm" with scenarios {
+  sign = [
+    `<svg xmlns="http://www.w3.org/2000/svg" width="96" height="96px">`,
+    `<path d="M1e1 20h40.5l-.5.5V70H10M80 80"/></svg>`,
+  ].join("")
+  expected = [
+    `{"outlines":[[[265,688],[1323,688],[1323,1998],[1336,2011],[265,2011]]],`,
+    `"islands":[],"bridges":[],"open_area":{"before":"2799637/2","after":"2799637/2","lost":0}}`,
+    "\n",
+  ].join("")
+  with_tool(() => {
+    expect run_command("--bridge-width 2 -f json", input: sign)
+      == CommandResult { stdout: expected }
+  })
+}
+
+test "a shape inside another is refused by name" with scenarios {
+  sign = [
+    `<svg xmlns="http://www.w3.org/2000/svg" width="40mm" height="40mm" viewBox="0 0 40 40">`,
+    `<circle id="O" cx="20" cy="20" r="15"/>`,
+    `<ellipse id="middle" cx="20" cy="20" rx="8" ry="11"/></svg>`,
+  ].join("")
+  message = `"middle": lies inside O; combine them into one path, or remove it`
+  with_tool(() => {
+    expect run_command("--bridge-width 2", input: sign)
+      == CommandResult { exit_code: 2, stderr: "stencil-bridges: {message}\n" }
+  })
+}
+
+test "a curve may not cross the page's edge, though its control point may" with scenarios {
+  sign = [
+    `<svg xmlns="http://www.w3.org/2000/svg" width="40mm" height="40mm" viewBox="0 0 40 40">`,
+    `<path id="low" d="M5 30Q10 45 15 30Z"/>`,
+    `<path id="dome" d="M10 8a10 10 0 0120 0z"/></svg>`,
+  ].join("")
+  message = `"dome": touches or crosses the page's edge; move it in, or enlarge the page`
+  with_tool(() => {
+    expect run_command("--bridge-width 2", input: sign)
+      == CommandResult { exit_code: 2, stderr: "stencil-bridges: {message}\n" }
+  })
+}
+
+test "text is refused" with scenarios {
+  sign = [
+    `<svg xmlns="http://www.w3.org/2000/svg" width="40mm" height="40mm" viewBox="0 0 40 40">`,
+    `<rect x="5" y="5" width="10" height="10"/>`,
+    `<text id="caption" x="5" y="30">BAY 4</text></svg>`,
+  ].join("")
+  message = `"caption": is text; convert it to paths, or remove it`
+  with_tool(() => {
+    expect run_command("--bridge-width 2", input: sign)
+      == CommandResult { exit_code: 2, stderr: "stencil-bridges: {message}\n" }
+  })
+}
+
+test "a white shape is refused" with scenarios {
+  sign = [
+    `<svg xmlns="http://www.w3.org/2000/svg" width="40mm" height="40mm" viewBox="0 0 40 40">`,
+    `<circle cx="18" cy="20" r="12"/>`,
+    `<g fill="#fff">`,
+    `<circle cx="24" cy="20" r="10"/></g></svg>`,
+  ].join("")
+  message =
+    `"circle 2": is filled with #fff; make it black or red, or subtract it from the shape below`
+  with_tool(() => {
+    expect run_command("--bridge-width 2", input: sign)
+      == CommandResult { exit_code: 2, stderr: "stencil-bridges: {message}\n" }
+  })
+}
+
+test "a JSON job refuses the options for artwork" with scenarios {
+  option = each("--bridge-width", "--max-bridge-length", "--large-island-area")
+  message = "stencil-bridges: {option}: is only for SVG artwork; set it in the JSON job instead\n"
+  with_tool(() => {
+    expect run_command("o.json {option} 2") == CommandResult { exit_code: 2, stderr: message }
+  })
+}

@@ -174,7 +174,7 @@ pub fn Style.ink(self) -> Ink {
     "red" | "#f00" | "#ff0000" => :red
     else => fail Fault(
       "is filled with {@fill}",
-      "make it black to cut it or red to protect it, or subtract it from the shape below",
+      "make it black or red, or subtract it from the shape below",
     )
   }
 }

@@ -1,0 +1,71 @@
+import ./fraction { Fraction }
+
+fn on_page(content: Str) -> Text {
+  "<svg width='40mm' height='40mm' viewBox='0 0 40 40'>{content}</svg>"
+}
+
+fn answer(content: Str, sizes: Sizes = Sizes { bridge_width: "2" }) -> Text {
+  _ = parse(on_page(content), sizes) catch e { return e.message }
+  "accepted"
+}
+
+test "sizes are given in mm and mm²" {
+  all = parse(on_page(""), Sizes {
+    bridge_width: ".5",
+    max_bridge_length: "2.99",
+    large_island_area: "90.01",
+  })
+
+  expect (all.bridge_width, all.max_bridge_length, all.large_island_area) == (50, 299, 900_100)
+  expect parse(on_page(""), Sizes { bridge_width: "2" }).large_island_area == 4_000_000
+  expect answer("", Sizes { bridge_width: "200000", large_island_area: "0" }) == "accepted"
+}
+
+test "a missing or broken size is refused by its option's name" {
+  text = each("", ".", "2.505", "-1", ".-1", "1e1", "2mm", "1..", "99999999999999999")
+  expect answer("", Sizes { bridge_width: text }).starts_with("--bridge-width: ")
+  expect answer("", Sizes { bridge_width: "1", max_bridge_length: text })
+    .starts_with("--max-bridge-length: ")
+  expect answer("", Sizes { bridge_width: "1", large_island_area: text })
+    .starts_with("--large-island-area: ")
+  expect answer("", Sizes { bridge_width: each("0", "200000.01") }).starts_with("--bridge-width: ")
+  expect answer("", Sizes {}).starts_with("--bridge-width: ")
+}
+
+test "a red shape hides no black, and may run off the page" {
+  content =
+    "<rect x='5' y='5' width='2' height='3'/><rect x='-9' width='90' height='9' fill='red'/>"
+  given = parse(on_page(content), Sizes { bridge_width: "2" })
+  expect given.open.area() == Fraction(200 * 300) and given.protected.area() == Fraction(9000 * 900)
+}
+
+test "a painted shape with no area is refused" {
+  shape = each(
+    "rect x='5' y='5' height='5'",
+    "circle cx='5' cy='5' r='.004'",
+    "circle r='5' transform='scale(0)'",
+    "polygon points='1,1 2.004,3.008 4,7'",
+    "path fill-rule='evenodd' d='M1 1h5v5zh5v5z'",
+  )
+  expect answer("<{shape} id='x' fill='{each("black", "red")}'/>")
+    .starts_with(`"x": encloses no area`)
+}
+
+test "a curve that just touches any edge of the page is refused, however it's turned" {
+  place =
+    "transform='translate({each("5 20", "35 20", "20 5", "20 35")}) rotate({each(0..12) * 7})'"
+  expect answer("<circle r='5' {place}/>").starts_with(`"circle 1": touches`)
+  expect answer("<circle r='4.99' {place}/>") == "accepted"
+}
+
+test "any other mistake comes before an opening inside another" {
+  nested =
+    "<circle fill='red' r='1'/><circle cx='20' cy='20' r='3'/><circle cx='20' cy='20' r='9'/>"
+  expect answer(nested).starts_with(`"circle 2": lies inside circle 3;`)
+  expect answer("{nested}<rect width='1' height='1'/>").starts_with(`"rect 1": touches`)
+}
+
+test "broken XML is refused with its place, and a name can't add a line" {
+  expect answer("\n<g>").starts_with("the XML is broken at line 2, column 9: expected </g>;")
+  expect answer("<rect id='a&#10;b'/>").starts_with(`"a�b"`)
+}
