@@ -27,6 +27,14 @@ pub fn Fraction.plus(self, other: Fraction) -> Fraction {
   }
 }
 
+// Like `plus`, this takes no gcd of two long numbers.
+pub fn Fraction.over(self, divisor: Int) -> Fraction {
+  require divisor > 0
+
+  part = Fraction.of_integers(@numerator, Integer.from_i128(divisor))
+  Fraction { numerator: part.numerator, denominator: @denominator.mul(part.denominator) }
+}
+
 // Adds by halves. A running total would get longer with each new denominator, and be divided again
 // for every term.
 pub fn Fraction.sum(terms: [Fraction]) -> Fraction {

@@ -21,3 +21,8 @@ expect [Fraction(100), Fraction(-1, 2), Fraction(2, 3), Fraction(-1, 3000)].map(
 ) == ["100", "-0.5", "0.667", "0"]
 
 expect Fraction(1, 8).has_exact_decimal_text() and not Fraction(1, 16).has_exact_decimal_text()
+
+test "a quotient is in lowest terms" (numerator: i32, denominator: u8, divisor: u8) {
+  (first, second) = (Int(denominator) + 1, Int(divisor) + 1)
+  expect Fraction(numerator, first).over(second) == Fraction(numerator, first * second)
+}

@@ -5,6 +5,7 @@ import ./nesting { Layers, Nested }
 import ./page { Page }
 import ./region { Region }
 import ./stencil { Island }
+import ./fraction { Fraction }
 
 // Unless the job says otherwise, a load is large from a square of this many bridge widths.
 const large_island_widths = 10
@@ -39,6 +40,15 @@ pub data Job {
 
 pub fn Job.opening_around(self, island: Island) -> Str {
   @opening_names[island.outline[0].shape else panic("every edge of a job's openings has a shape")]
+}
+
+// How many of the plan's units make one of those that people are shown.
+pub fn Job.scale(self) -> Int {
+  if @page is none { 1 } else { page.units_per_mm }
+}
+
+pub fn Job.length_text(self, numerator: i128, denominator: i128 = 1) -> Text {
+  Fraction(numerator, denominator * @scale()).decimal_text()
 }
 
 pub data InvalidJob { message: Text }

@@ -434,3 +434,125 @@ test "a JSON job refuses the options for artwork" with scenarios {
     expect run_command("o.json {option} 2") == CommandResult { exit_code: 2, stderr: message }
   })
 }
+
+test "artwork's report is in mm" with scenarios {
+  sign = [
+    `<?xml version="1.0" encoding="UTF-8" standalone="no"?>`,
+    `<!-- an O -->`,
+    `<svg xmlns="http://www.w3.org/2000/svg" xmlns:ed="urn:editor" width="40mm" height="50mm"`,
+    ` viewBox="0 0 40 50" version="1.1">`,
+    `<title>O</title>`,
+    `<defs/>`,
+    `<ed:view zoom="2"/>`,
+    `<g ed:label="Layer 1"`,
+    ` style="fill:#000000;fill-rule:evenodd;stroke:none;stroke-width:0.26;font-family:Sans">`,
+    `<path id="O" d="m10,5 20,0v30h-20z m3,6h12v18H13z"/>`,
+    `</g>`,
+    `<rect x="-5" y="0" width="18" height="50" fill="#FF0000" opacity="0.4"/>`,
+    `</svg>`,
+  ].join("\n")
+  expected = """
+    Cutting outlines
+      (10, 15) (30, 15) (30, 28.75) (25, 28.75) (25, 21) (13, 21) (13, 39) (25, 39) (25, 31.25) (30, 31.25) (30, 45) (10, 45)
+
+    Islands
+      island 1 in O at (13, 21), area 216: supported
+
+    Bridges
+      island 1 to the frame: horizontal, length 5, x 25 to 30, y 28.75 to 31.25
+
+    Open area
+      before: 384
+      after: 371.5
+      lost: 12.5
+
+    """
+  scenarios.run(main, autostart: false, files: [("sign.svg", sign)], () => {
+    expect run_command("--bridge-width 2.5 sign.svg") == CommandResult { stdout: expected }
+  })
+}
+
+test "artwork's cutting file lies over its page" with scenarios {
+  sign = [
+    `<svg xmlns="http://www.w3.org/2000/svg" width="2in" height="1in"`,
+    ` viewBox="-100 50 508 254">`,
+    `<g transform="translate(300,100) rotate(90)">`,
+    `<path transform="scale(2)" d="M0 0H80V100H0Z M25 10V85H55V10Z"/></g></svg>`,
+  ].join("")
+  expected = """
+    <svg xmlns='http://www.w3.org/2000/svg' width='50.8mm' height='25.4mm' viewBox='0 0 50.8 25.4'>
+    <g fill='none' stroke='black' stroke-width='0.01'>
+    <path d='M20,12.25 L23,12.25 L23,10 L38,10 L38,12.25 L40,12.25 L40,5 L20,5 Z'/>
+    <path d='M20,21 L40,21 L40,13.75 L38,13.75 L38,16 L23,16 L23,13.75 L20,13.75 Z'/>
+    </g>
+    </svg>
+
+    """
+  with_tool(() => {
+    expect run_command("--bridge-width 1.5 --large-island-area 90 -f svg", input: sign)
+      == CommandResult { stdout: expected }
+  })
+}
+
+test "artwork's warnings are in mm, and its fill rules decide the holes" with scenarios {
+  sign = [
+    `<svg xmlns="http://www.w3.org/2000/svg" width="4cm" height="2cm" viewBox="0 0 40 20">`,
+    `<g style="display:none">`,
+    `<text x="1" y="9">draft</text></g>`,
+    `<path fill="none" d="M0 0H40V20H0Z"/>`,
+    `<path d="M5 2h10v10h-10zM8 5h4v4h-4z"/>`,
+    `<path fill="white" style="fill: black" fill-rule="evenodd"`,
+    ` d="M25 2h10v10h-10zM28 5h4v4h-4z"/></svg>`,
+  ].join("")
+  expected = """
+    Cutting outlines
+      (5, 8) (15, 8) (15, 18) (5, 18)
+      (25, 8) (35, 8) (35, 18) (25, 18)
+      (28, 11) (28, 15) (32, 15) (32, 11)
+
+    Islands
+      island 1 in path 3 at (28, 11), area 16: UNSUPPORTED
+
+    Bridges
+      none
+
+    Open area
+      before: 184
+      after: 184
+      lost: 0
+
+    """
+  message = `island 1 in path 3 at (28, 11), area 16: UNSUPPORTED`
+  with_tool(() => {
+    expect run_command("--bridge-width 1 --max-bridge-length 2.99", input: sign)
+      == CommandResult { exit_code: 1, stdout: expected, stderr: "stencil-bridges: {message}\n" }
+  })
+}
+
+test "artwork's preview covers its page, even if a detail runs off it" with scenarios {
+  sign = """
+    <svg width='40.5mm' height='5cm' viewBox='0 0 40.5 50'>
+    <path d='M1 2h3.25v4z'/><path d='M-5 0h9v60z' fill='red'/></svg>
+    """
+  expected = """
+    <svg xmlns='http://www.w3.org/2000/svg' width='40.5mm' height='50mm' viewBox='0 0 40.5 50'>
+    <rect x='0' y='0' width='100%' height='100%' fill='#d9c7a3'/>
+    <path id='unsupported' fill='#d62828' opacity='1' d=''/>
+    <path id='open' fill='#ffffff' opacity='1' d='M4.25,6 L4.25,2 L1,2 Z'/>
+    <path id='bridges' fill='#1d5fbf' opacity='1' d=''/>
+    <path id='protected' fill='#2a9d5c' opacity='0.4' d='M4,60 L4,0 L-5,0 Z'/>
+    </svg>
+
+    """
+  with_tool(() => {
+    expect run_command("--bridge-width 1 -f preview", input: sign)
+      == CommandResult { stdout: expected }
+  })
+}
+
+test "an area in mm² is approximate if it has more than three decimals" with scenarios {
+  sign = "<svg width='1mm' height='1mm' viewBox='0 0 100 100'><path d='M1 1h11v11H1z'/></svg>"
+  with_tool(() => {
+    expect run_command("--bridge-width 1", input: sign).stdout.contains("before: about 0.012\n")
+  })
+}
