@@ -37,6 +37,10 @@ pub fn parse(text: Str) -> Document {
     entities: Map.of_pairs([("lt", "<"), ("gt", ">"), ("amp", "&"), ("apos", "'"), ("quot", "\"")]),
   }
 
+  if text.bytes.find_where(byte => is_forbidden(byte)) is some(at) {
+    fail reader.input.error_at(at, "there's a control character")
+  }
+
   while not reader.input.is_at_end() { reader.read_next() }
   if reader.open.last() is some(open) { fail reader.input.error("expected </{open.name}>") }
   if reader.found.elements.is_empty() { fail reader.input.error("expected an element") }
@@ -55,6 +59,7 @@ fn Reader.read_next(edit self) {
     @read_start_tag()
   } else {
     text = @input.eat_until('<')
+    if text.contains("]]>") { fail @input.error("]]> closes nothing") }
     @note_text(@expand(text))
   }
 }
@@ -62,7 +67,8 @@ fn Reader.read_next(edit self) {
 // Reads a comment or a processing instruction, if one comes next.
 fn Reader.read_aside(edit self) -> Bool {
   if @input.eat("<!--") {
-    _ = eat_through(edit @input, "-->")
+    _ = eat_through(edit @input, "--")
+    if not @input.eat(">") { fail @input.error("a comment has -- in it") }
   } else if @input.eat("<?") {
     @found.instructions.push(read_name(edit @input))
     _ = eat_through(edit @input, "?>")
@@ -186,8 +192,11 @@ fn numbered_char(reference: Str) -> Char? {
     digits.parse_digits(10)
   }
 
-  Char.of(try u32.of(try code))
+  number = try u32.of(try code)
+  if is_forbidden(number) { none } else { Char.of(number) }
 }
+
+fn is_forbidden(code: u32) -> Bool { code is 0..=8 | 11 | 12 | 14..=31 }
 
 fn read_name(edit input: Scanner) -> Text {
   name = input.eat_chars_while(

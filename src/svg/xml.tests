@@ -37,3 +37,8 @@ test "broken attributes are refused" {
     each("x", "x=1", "x='1", "x='1'y='2'", "x='1' x='1'", "x='<'", "x='&'", "x='&y;'", "p:x=''")
   expect parse("<a {attributes}/>") fails _
 }
+
+test "what XML forbids in text and comments is refused" {
+  content = each("<!-- a -- b -->", "]]>", "&#0;", "&#xD800;", "{Char(u8(1))}")
+  expect parse("<a>{content}</a>") fails _
+}
