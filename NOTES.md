@@ -44,7 +44,8 @@
 - An editor's own element is one in another namespace. It's skipped with all that's in it, and isn't counted in the names of SVG's elements.
 - A shape's lengths may have the page's units, `pc` or `%`. `preserveAspectRatio` is obeyed, and a link (`a`) is a group.
 - The paint `transparent` is no paint, and a stroke of no width isn't visible. A `line` with no stroke, and `text` with no characters, paint nothing.
-- A mistake in an element, or a clip or a mask on it, is passed over if nothing in it paints. A filter or a marker can paint by itself, so it's refused even on an unpainted shape.
+- Broken geometry, a clip or a mask is passed over if nothing in its element paints. A broken `style` or `transform` is passed over only under `display: none` or an `opacity` of 0. A filter or a marker can paint by itself, so it's refused even on an unpainted shape.
+- A `use` that's hidden only by `visibility` is refused if its original could turn that back on.
 - Scripts and animations are refused anywhere, as style sheets are. So, where they'd show, are `switch`, conditions such as `systemLanguage`, blend modes, a background or a transform on the page, and transforms or geometry in `style`. Other properties are ignored.
 - A painted shape has no area if its size is zero, if it lies along one line, or if rounding leaves nothing of it. A part of a larger path that has no area is ignored, even off the page.
 - A shape is refused if its numbers reach past 10,000 km on their way to the page, even if they cancel out, since it couldn't be placed exactly enough.

@@ -7,8 +7,9 @@ Cut an O from a stencil and its middle falls out. This command finds such island
     tmp/stencil-bridges examples/road.json -f svg > tmp/cut.svg          # the paths to cut
     tmp/stencil-bridges examples/road.json -f preview > tmp/preview.svg  # a picture
     tmp/stencil-bridges -f json < examples/road.json                     # exact numbers
+    tmp/stencil-bridges --bridge-width 2.5 examples/bay.svg -f svg > tmp/cut.svg
 
-It exits with 0 if every island is held, 1 if any is unsupported, 2 if the job can't be read or is refused, and 3 if the output can't be written. If a reader stops early, as `head` does, 0 becomes 141. Unsupported islands are also named on standard error, and the rest of the plan is still printed.
+It takes a JSON job or SVG artwork. It exits with 0 if every island is held, 1 if any is unsupported, 2 if the job can't be read or is refused, and 3 if the output can't be written. If a reader stops early, as `head` does, 0 becomes 141. Unsupported islands are also named on standard error, and the rest of the plan is still printed.
 
 ## The job
 
@@ -46,9 +47,38 @@ Material of any thickness holds. A hairline neck or sliver counts as sound and g
 
 Time and memory grow with the number of places where edges meet and of openings that overlap, so thousands of shapes that all overlap one another can take gigabytes.
 
+## Artwork
+
+Input that starts with `<` is SVG artwork. It needs `--bridge-width`, and takes `--max-bridge-length` and `--large-island-area`. They mean what the job's fields do, in mm or mm², with two decimals at most. A JSON job refuses them.
+
+```svg
+<svg xmlns="http://www.w3.org/2000/svg" width="40mm" height="50mm" viewBox="0 0 40 50">
+  <path id="O" fill-rule="evenodd"
+        d="M5 25a15 20 0 0 1 30 0 15 20 0 0 1-30 0Z M9 25a10 13 0 0 1 20 0 10 13 0 0 1-20 0Z"/>
+  <rect width="12" height="50" fill="red" opacity="0.4"/>
+</svg>
+```
+
+This O is one path, whose inner oval is a hole. The red box protects its thin left side, so the bridge crosses the right one. To prepare your own:
+
+1. Make the page your sheet. Give its `width` and `height` in mm, cm, in, pt or px (96 to the inch), up to 100 m.
+2. Fill what's to be cut with black (`black`, `#000`, `#000000` or no fill given), and keep it clear of the page's edge. Each path, rectangle, circle, ellipse, polygon or polyline is one opening, and may be grouped and transformed.
+3. Cover details with red (`red`, `#f00` or `#ff0000`). Red hides no black, and may run off the page. Partly transparent paint counts as solid.
+4. Convert text and strokes to paths, and unlink clones.
+5. Combine a letter and its middle into one path. The fill rule decides the holes, as it does on screen. A white shape on top is refused, and so is a black one inside another.
+6. Remove images, clips, masks, filters and markers, and save with attributes or inline styles, not a style sheet.
+
+Whatever paints nothing, such as a hidden layer, is skipped. Anything else that could change the picture is refused, by its `id` or as in `rect 2` for the file's second `rect`:
+
+    stencil-bridges: "caption": is text; convert it to paths, or remove it
+
+Curves become straight edges, and corners are rounded to hundredths of a mm, so the cut is within 0.02 mm of what you drew. The job's rules and limits then apply, in hundredths, with y up from the page's bottom left corner. Where two black shapes should join along a curve, let them overlap, or rounding may leave slivers between them. A page of 2,000 curved letters takes a few seconds.
+
 ## The output
 
-Cutting outlines go counterclockwise around what's open, and clockwise around an island that's still loose. A bridge's ends follow the edges that they meet, so corners and areas may be fractions. The report and the SVGs round them to thousandths. The JSON writes them exactly, as strings such as `"11/3"`, and calls the frame piece 0. The SVGs use the job's units, so set the scale in the cutter's software. In the preview, bridges are blue, protected details green and unsupported islands red.
+Cutting outlines go counterclockwise around what's open, and clockwise around an island that's still loose. A bridge's ends follow the edges that they meet, so corners and areas may be fractions. The report and the SVGs round them to thousandths. The JSON writes them exactly, as strings such as `"11/3"`, and calls the frame piece 0. For a JSON job, the SVGs use its units, so set the scale in the cutter's software. In the preview, bridges are blue, protected details green and unsupported islands red.
+
+For artwork, the report and warnings are in mm and mm², and the JSON is in hundredths of a mm, both with y up. The cutting file and the preview cover the page at its real size, with y down, so they lie exactly over the artwork. The page's edge isn't cut.
 
 ## What's proved, checked and tested
 
@@ -71,6 +101,7 @@ Those proofs are about where a bridge is placed and which pieces it's between. I
 - No bridge covers any of a protected detail.
 
 **Only tested**
+- Reading artwork: that it's cut to within 0.02 mm or refused, that no bridge reaches further than that into a red shape, and that no opening meets the page's edge. What's proved and checked above is about the polygons that it becomes.
 - That a job is refused for an opening inside another exactly when it has one.
 - Reading the job, finding the islands and the corridors, and that no small island is taken for a large one.
 - That no set of first bridges is shorter in total.
@@ -78,4 +109,4 @@ Those proofs are about where a bridge is placed and which pieces it's between. I
 - The outlines, and the geometry that the checks rely on.
 - The printing, including that the SVGs and the report are the exact plan rounded to thousandths. The checks run before that rounding.
 
-src/model.tests compares plans with a search of every square on a grid, and tears each bridge in turn. test/slanted.py, which needs python3, checks leaning letters, tangled polygons and crowded openings in all four formats, with exact geometry and a search for bridges of its own. Where a corridor has more than 64 places for a bridge, that search tries enough to find the shortest, but could miss room for a second. src/nesting.tests and test/nested.py compare the refusal of nested openings with slow models, on a grid and on slanted shapes. test/speed.py checks that jobs with many slanted crossings, and pages of thousands of letters, aren't far slower than a square lattice.
+src/model.tests compares plans with a search of every square on a grid, and tears each bridge in turn. test/slanted.py, which needs python3, checks leaning letters, tangled polygons and crowded openings in all four formats, with exact geometry and a search for bridges of its own. Where a corridor has more than 64 places for a bridge, that search tries enough to find the shortest, but could miss room for a second. src/nesting.tests and test/nested.py compare the refusal of nested openings with slow models, on a grid and on slanted shapes. test/speed.py checks that jobs with many slanted crossings, and pages of thousands of letters, aren't far slower than a square lattice. test/artwork.py compares the cutting files of random drawings with their true curves, which it works out by itself, and test/lettering.py times 2,000 curved letters. No test compares artwork with another program's rendering.
