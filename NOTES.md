@@ -1,8 +1,7 @@
 # Notes
 
 ## Open questions about the spec
-- Should other spellings of black and red, such as `rgb(0,0,0)` or `currentColor`, be read? Only those that the ticket lists are, and the rest are refused as another fill.
-- Where two curves graze, rounding their corners can pinch off a speck of material, a few hundredths of a mm thick. Today's rules make it an island, so it may be named as unsupported. Should such specks be cut away without a word?
+- What if no bridge fits in the chosen direction? The ticket doesn't say, and rule 2 forbids giving the island up, so it gets a bridge the other way. So does a large island that would otherwise be warned that a second bridge doesn't fit. Would you rather have that warning? And should a bridge that runs the other way get a warning of its own? Today it gets none.
 
 ## Rules that must always hold
 1. Nothing falls out unannounced: every island is tied to the frame, or is named as unsupported.
@@ -15,6 +14,8 @@
 8. A job is refused for an opening inside another exactly when it has one.
 9. Artwork is cut as it's drawn, or is refused. Every point that's over 0.02 mm from the black shapes' true edges is open or bridged in the cutting file exactly when it's black, at any scale.
 10. No bridge reaches over 0.02 mm into a red shape as it's drawn.
+11. No bridge runs against the chosen direction merely to be shorter or better spaced.
+12. With the direction `any`, or none given, neither direction is favored over length, spacing or room.
 
 ## Other rules
 - The frame is all the material around the openings, without end.
@@ -27,19 +28,23 @@
 - A bridge's sides are at whole numbers. Its length is the longest line along it, rounded up.
 - Each end of a bridge lies on one unbroken stretch of edge, which may slant, bend or step, but not double back. The material behind it may be of any thickness, but another opening mustn't touch it.
 - Of bridges that are equally short, the one in the middle of the widest room is chosen.
+- As few first bridges as possible run against the chosen direction, and of such sets the shortest is chosen.
 - An island may hang from other islands. Islands that can't reach the frame get no bridges, even to each other.
 - A horizontal and a vertical bridge may cross, and the area that they share counts once.
 - A tear takes one bridge, and leaves the others whole, even one that crosses it.
-- No first bridge is moved, and no bridge is added to a small island, to make room for a second or to spare a warning.
+- No first bridge is moved, and no bridge is added to a small island, to make room for a second, to spare a warning or to keep a second in the chosen direction.
 - A second bridge never leads to an island that hangs from the one it's for.
 - A second bridge keeps half the island's width or height from the box around the first if it can, or else a quarter, and so on down to one unit. Failing that, it keeps one unit, along x or y, from the first bridge itself.
 - A neighbor's bridge stands in for an island's second if it leads to the frame another way, and keeps the widest of those spacings that a new bridge could. Two second bridges across the same corridor keep a unit apart.
-- A large island with no room for a second bridge, and none to stand in, gets a warning, and the exit code stays 0.
+- A second bridge runs against the chosen direction only if its island would otherwise get a warning. Islands are taken in turn, from the furthest, so these may not be the fewest possible. A neighbor's bridge may stand in whichever way it runs.
+- A large island with no room for a second bridge either way, and none to stand in, gets a warning, and the exit code stays 0.
 
 ## Other rules for artwork
 - A unit in the rules above is a hundredth of a mm. Corners are rounded from the page's top left, with halves going right and down, and then y is turned up.
 - A curve has a corner wherever it reaches furthest along x or y, so one that only grazes the page's edge is refused.
-- An option is plain digits with at most two after the point, so `2.500` and `1e1` are refused.
+- A speck that rounding pinches off where curves graze is an island like any other, so it may be named as unsupported.
+- A fill in `rgb()` has just the numbers that README.md lists, with commas between them, so `rgb(0,0%,0)`, `rgb(0.0,0,0)` and `rgb(0 0 0)` are refused. Tabs and line breaks count as spaces.
+- A size in an option is plain digits with at most two after the point, so `2.500` and `1e1` are refused.
 - A file may be in UTF-8, in UTF-16 with a byte-order mark, or in ISO-8859-1 if it says so. It needn't name SVG's namespace. Its DOCTYPE may declare entities of plain text, but no default attributes.
 - An editor's own element is one in another namespace. It's skipped with all that's in it, and isn't counted in the names of SVG's elements.
 - A shape's lengths may have the page's units, `pc` or `%`. `preserveAspectRatio` is obeyed, and a link (`a`) is a group.
