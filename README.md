@@ -62,8 +62,8 @@ Input that starts with `<` is SVG artwork. It needs `--bridge-width`, and takes 
 This O is one path, whose inner oval is a hole. The red box protects its thin left side, so the bridge crosses the right one. To prepare your own:
 
 1. Make the page your sheet. Give its `width` and `height` in mm, cm, in, pt or px (96 to the inch), up to 100 m.
-2. Fill what's to be cut with black (`black`, `#000`, `#000000` or no fill given), and keep it clear of the page's edge. Each path, rectangle, circle, ellipse, polygon or polyline is one opening, and may be grouped and transformed.
-3. Cover details with red (`red`, `#f00` or `#ff0000`). Red hides no black, and may run off the page. Partly transparent paint counts as solid.
+2. Fill what's to be cut with black (`black`, `#000`, `#000000`, `rgb(0,0,0)`, `rgb(0%,0%,0%)` or no fill given), and keep it clear of the page's edge. Each path, rectangle, circle, ellipse, polygon or polyline is one opening, and may be grouped and transformed.
+3. Cover details with red (`red`, `#f00`, `#ff0000`, `rgb(255,0,0)` or `rgb(100%,0%,0%)`). Red hides no black, and may run off the page. Either color may be in upper case, and have spaces around its numbers. Partly transparent paint counts as solid.
 4. Convert text and strokes to paths, and unlink clones.
 5. Combine a letter and its middle into one path. The fill rule decides the holes, as it does on screen. A white shape on top is refused, and so is a black one inside another.
 6. Remove images, clips, masks, filters and markers, and save with attributes or inline styles, not a style sheet.

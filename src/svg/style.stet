@@ -169,12 +169,17 @@ pub fn Style.has_stroke(self) -> Bool {
 pub fn Style.has_marker(self) -> Bool { @markers.has(true) }
 
 pub fn Style.ink(self) -> Ink {
-  match @fill {
-    "black" | "#000" | "#000000" => :black
-    "red" | "#f00" | "#ff0000" => :red
+  match trim_rgb_numbers(@fill) else @fill {
+    "black" | "#000" | "#000000" | "rgb(0,0,0)" | "rgb(0%,0%,0%)" => :black
+    "red" | "#f00" | "#ff0000" | "rgb(255,0,0)" | "rgb(100%,0%,0%)" => :red
     else => fail Fault(
       "is filled with {@fill}",
       "make it black or red, or subtract it from the shape below",
     )
   }
+}
+
+fn trim_rgb_numbers(paint: Str) -> Text? {
+  channels = try (try paint.strip_prefix("rgb(")).strip_suffix(")")
+  "rgb({channels.split(',').map(channel => channel.trim()).join(",")})"
 }

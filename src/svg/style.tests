@@ -23,7 +23,36 @@ test "a style beats an attribute, which beats what's inherited" {
 }
 
 test "any other fill is refused" {
-  fill = each("white", "#000001", "url(#a)", "currentColor", "rgb(0,0,0)", "")
+  fill = each("white", "#000001", "url(#a)", "currentColor", "")
+  expect style_of(["fill='{fill}'"]).ink() fails Fault { .. }
+}
+
+test "rgb() spells black and red, in either case and with spaces around its numbers" {
+  (before, after) = each(("fill='", "'"), ("style='fill: ", " !important'"))
+  for black in ["rgb(0,0,0)", "rgb(0%,0%,0%)", "RGB(0, 0, 0)", "Rgb(  0% ,\t0% , 0% )"] {
+    expect style_of(["{before}{black}{after}", ""]).ink() is :black
+  }
+
+  for red in ["rgb(255,0,0)", "rgb(100%,0%,0%)", "RGB( 255 , 0 , 0 )", "rgb(100%, 0%, 0%)"] {
+    expect style_of(["{before}{red}{after}", ""]).ink() is :red
+  }
+}
+
+test "any other rgb() is refused" {
+  fill = each(
+    "rgb(0,0,1)",
+    "rgb(100,0,0)",
+    "rgb(0,0%,0)",
+    "rgb(0.0,0,0)",
+    "rgb(00,0,0)",
+    "rgb(2 55,0,0)",
+    "rgb(0 %,0%,0%)",
+    "rgb(0 0 0)",
+    "rgb (0,0,0)",
+    "rgb(0,0,0,)",
+    "rgb(0,0,0",
+    "rgba(0,0,0,1)",
+  )
   expect style_of(["fill='{fill}'"]).ink() fails Fault { .. }
 }
 
