@@ -1,5 +1,6 @@
 // Reads what the sign maker asks for.
 import json { Json }
+import ./corridor { Direction }
 import ./geometry { Length, Point }
 import ./nesting { Layers, Nested }
 import ./page { Page }
@@ -18,12 +19,15 @@ pub const any_length = 2 * geometry.max_coordinate
 type Polygon = List<Point> where it.size >= 3, "needs at least three corners"
 type Area = Int where it >= 0
 
+pub type BridgeDirection = vertical | horizontal | any
+
 data Shape is Json { name: Text?, outline: Polygon, holes: List<Polygon> = [] }
 
 data JobFile is Json {
   bridge_width: Length,
   max_bridge_length: Length = any_length,
   large_island_area: Area?,
+  bridge_direction: BridgeDirection = :any,
   openings: List<Shape>,
   protected: List<Shape> = [],
 }
@@ -32,10 +36,17 @@ pub data Job {
   bridge_width: Length,
   max_bridge_length: Length,
   large_island_area: Int,
+  bridge_direction: BridgeDirection = :any,
   open: Region,
   protected: Region,
   opening_names: List<Text>,  // They're indexed by the `shape` of an edge of `open`.
   page: Page? = none,         // Only artwork has one.
+}
+
+pub table runs_against(direction: Direction, chosen: BridgeDirection) -> Bool {
+  :horizontal | :vertical   => true
+  :vertical   | :horizontal => true
+  _           | _           => false
 }
 
 pub fn Job.opening_around(self, island: Island) -> Str {
@@ -62,6 +73,7 @@ pub fn parse(source: [u8]) -> Job {
     bridge_width: file.bridge_width,
     max_bridge_length: file.max_bridge_length,
     large_island_area: file.large_island_area else usual_large_area(file.bridge_width),
+    bridge_direction: file.bridge_direction,
     open: openings.union(),
     protected: Region.union(details),
     opening_names: List.filled_by(

@@ -572,3 +572,104 @@ test "a speck that's pinched off where curves graze is an island like any other"
     expect answer.exit_code == 1 and answer.stderr == warnings
   })
 }
+
+fn directed_o(direction: Str) -> Text {
+  """
+    \{"bridge_direction": {direction}, "bridge_width": 2, "openings": [\{"name": "O",
+      "outline": [[0,0],[20,0],[20,30],[0,30]], "holes": [[[3,6],[15,6],[15,23],[3,23]]]}]}
+    """
+}
+
+test "a bridge runs in the chosen direction, though one the other way is shorter" with scenarios {
+  expected = """
+    Cutting outlines
+      (0, 0) (8, 0) (8, 6) (3, 6) (3, 23) (15, 23) (15, 6) (10, 6) (10, 0) (20, 0) (20, 30) (0, 30)
+
+    Islands
+      island 1 in O at (3, 6), area 204: supported
+
+    Bridges
+      island 1 to the frame: vertical, length 6, x 8 to 10, y 0 to 6
+
+    Open area
+      before: 396
+      after: 384
+      lost: 12
+
+    """
+  with_tool(() => {
+    expect run_command("", input: directed_o(`"vertical"`)) == CommandResult { stdout: expected }
+  })
+}
+
+test "with any direction, the shortest bridge is chosen" with scenarios {
+  expected = """
+    Cutting outlines
+      (0, 0) (20, 0) (20, 30) (0, 30) (0, 15) (3, 15) (3, 23) (15, 23) (15, 6) (3, 6) (3, 13) (0, 13)
+
+    Islands
+      island 1 in O at (3, 6), area 204: supported
+
+    Bridges
+      island 1 to the frame: horizontal, length 3, x 0 to 3, y 13 to 15
+
+    Open area
+      before: 396
+      after: 390
+      lost: 6
+
+    """
+  with_tool(() => {
+    expect run_command("", input: directed_o(`"any"`)) == CommandResult { stdout: expected }
+  })
+}
+
+test "an island may hang from another in the chosen direction" with scenarios {
+  letter_b = """
+    \{"bridge_direction": "vertical", "bridge_width": 2, "openings": [\{"name": "B",
+      "outline": [[0,0],[20,0],[20,40],[0,40]],
+      "holes": [[[2,5],[16,5],[16,17],[2,17]], [[2,20],[16,20],[16,32],[2,32]]]}]}
+    """
+  expected = """
+    Cutting outlines
+      (0, 0) (8, 0) (8, 5) (2, 5) (2, 17) (8, 17) (8, 20) (2, 20) (2, 32) (16, 32) (16, 20) (10, 20) (10, 17) (16, 17) (16, 5) (10, 5) (10, 0) (20, 0) (20, 40) (0, 40)
+
+    Islands
+      island 1 in B at (2, 5), area 168: supported
+      island 2 in B at (2, 20), area 168: supported
+
+    Bridges
+      island 1 to the frame: vertical, length 5, x 8 to 10, y 0 to 5
+      island 2 to island 1: vertical, length 3, x 8 to 10, y 17 to 20
+
+    Open area
+      before: 464
+      after: 448
+      lost: 16
+
+    """
+  with_tool(() => {
+    expect run_command("", input: letter_b) == CommandResult { stdout: expected }
+  })
+}
+
+test "any other direction is refused by its field's name" with scenarios {
+  value = each(
+    `"diagonal"`,
+    `"Vertical"`,
+    `"vert"`,
+    `""`,
+    "null",
+    "0",
+    `["any"]`,
+    `{"any":[]}`,
+    `{"any":null}`,
+    `{"any":{}}`,
+  )
+  with_tool(() => {
+    answer = run_command("", input: directed_o(value))
+    expect answer.exit_code == 2
+      and answer.stdout == ""
+      and answer.stderr.contains("bridge_direction")
+  })
+}

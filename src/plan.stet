@@ -3,7 +3,7 @@ import ./bridge { Bridge }
 import ./contact
 import ./corridor { Corridor, Direction }
 import ./fraction { Fraction }
-import ./job { Job }
+import ./job { Job, runs_against }
 import ./load
 import ./region { Region, Ring }
 import ./spacing { Spacing }
@@ -165,7 +165,8 @@ spec fn is_offered(job: Job, across: Corridor, candidates: [Candidate]) -> Bool 
   }
 }
 
-// The best come first.
+// The best come first. Those that run against the chosen direction come last, so they tie only what
+// no others can.
 fn find_candidates(job: Job, stencil: Stencil) -> List<Candidate> {
   claim every candidate in result { has_right_size(job, candidate.bridge) }
   claim every direction: Direction {
@@ -176,7 +177,13 @@ fn find_candidates(job: Job, stencil: Stencil) -> List<Candidate> {
 
   horizontal = candidates_in(job, corridor.find(stencil, job.protected, :horizontal))
   vertical = candidates_in(job, corridor.find(stencil, job.protected, :vertical))
-  (horizontal + vertical).sorted_by(candidate => candidate.bridge.rank())
+  (horizontal + vertical).sorted_by(
+    candidate => (is_crosswise(job, candidate.bridge), candidate.bridge.rank())
+  )
+}
+
+fn is_crosswise(job: Job, placed: Bridge) -> Bool {
+  runs_against(placed.direction, job.bridge_direction)
 }
 
 fn candidates_in(job: Job, take corridors: List<Corridor>) -> List<Candidate> {

@@ -135,3 +135,25 @@ test "a bridge that's over a detail or over material stops the plan" {
   expect is_stopped(job_for(letter_o(), [speck]), bridges)
   expect is_stopped(job_for(letter_o().without(speck)), bridges)
 }
+
+fn vertical_plan(open: Region, details: [Region] = [], large_area: Int = 1_000_000) -> Plan {
+  Plan(Job { ..job_for(open, details), bridge_direction: :vertical, large_island_area: large_area })
+}
+
+fn directions(plan: Plan) -> List<Direction> { plan.bridges.map(placed => placed.bridge.direction) }
+
+test "an island with no room in the chosen direction is tied the other way, and not given up" {
+  covered = vertical_plan(letter_o(), [box(0, 0, 20, 6), box(0, 24, 20, 30)])
+  too_far = Plan(Job { ..job_for(letter_o()), bridge_direction: :vertical, max_bridge_length: 5 })
+  too_thin = vertical_plan(box(0, 0, 20, 30).without(box(3, 6, 4, 24)))
+  for plan in [covered, too_far, too_thin] {
+    expect ties(plan) == [(1, 0, 3)] and directions(plan) == [Direction.horizontal]
+  }
+}
+
+test "two islands that can be joined in the chosen direction share one bridge the other way" {
+  letter_b = box(0, 0, 20, 40).without(Region.union([box(2, 5, 16, 15), box(1, 25, 16, 35)]))
+  plan = vertical_plan(letter_b, [box(0, 0, 20, 5), box(0, 35, 20, 40)])
+  expect ties(plan) == [(1, 2, 10), (2, 0, 1)]
+  expect directions(plan) == [Direction.vertical, :horizontal]
+}
