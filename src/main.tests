@@ -673,3 +673,56 @@ test "any other direction is refused by its field's name" with scenarios {
       and answer.stderr.contains("bridge_direction")
   })
 }
+
+test "a second bridge runs in the chosen direction too" with scenarios {
+  large_o = """
+    \{"bridge_direction": "horizontal", "bridge_width": 2, "large_island_area": 200,
+      "openings": [\{"name": "O", "outline": [[0,0],[20,0],[20,30],[0,30]],
+        "holes": [[[5,2],[14,2],[14,26],[5,26]]]}]}
+    """
+  expected = [
+    `{"outlines":[[[0,0],[20,0],[20,13],[14,13],[14,2],[5,2],[5,13],[0,13]],`,
+    `[[0,15],[5,15],[5,26],[14,26],[14,15],[20,15],[20,30],[0,30]]],`,
+    `"islands":[{"number":1,"opening":"O","lowest_corner":[5,2],"area":216,"status":"supported"}],`,
+    `"bridges":[{"island":1,"to":0,"is_second":false,"direction":"horizontal","length":5,`,
+    `"outline":[[5,13],[5,15],[0,15],[0,13]]},`,
+    `{"island":1,"to":0,"is_second":true,"direction":"horizontal","length":6,`,
+    `"outline":[[20,13],[20,15],[14,15],[14,13]]}],`,
+    `"open_area":{"before":384,"after":362,"lost":22}}`,
+    "\n",
+  ].join("")
+  with_tool(() => {
+    expect run_command("-f json", input: large_o) == CommandResult { stdout: expected }
+  })
+}
+
+test "a second bridge isn't turned to be further from the first" with scenarios {
+  letter_d = """
+    \{"bridge_direction": "vertical", "bridge_width": 2, "large_island_area": 200,
+      "openings": [\{"name": "D", "outline": [[0,1],[6,1],[6,0],[21,0],[21,30],[0,30]],
+        "holes": [[[2,5],[18,5],[18,21],[2,21]]]}],
+      "protected": [\{"outline": [[0,21],[21,21],[21,30],[0,30]]},
+        \{"outline": [[13,0],[21,0],[21,5],[13,5]]}]}
+    """
+  expected = """
+    Cutting outlines
+      (6, 0) (10, 0) (10, 5) (5, 5) (5, 1) (6, 1)
+      (12, 0) (21, 0) (21, 30) (0, 30) (0, 1) (3, 1) (3, 5) (2, 5) (2, 21) (18, 21) (18, 5) (12, 5)
+
+    Islands
+      island 1 in D at (2, 5), area 256: supported
+
+    Bridges
+      island 1 to the frame: vertical, length 4, x 3 to 5, y 1 to 5
+      island 1 to the frame (second bridge): vertical, length 5, x 10 to 12, y 0 to 5
+
+    Open area
+      before: 368
+      after: 350
+      lost: 18
+
+    """
+  with_tool(() => {
+    expect run_command("", input: letter_d) == CommandResult { stdout: expected }
+  })
+}

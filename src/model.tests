@@ -3,7 +3,7 @@ import random
 import ./bounds { Bounds }
 import ./fraction { Fraction }
 import ./geometry { Edge }
-import ./job { Job }
+import ./job { BridgeDirection, Job }
 import ./plan { Placed, Plan }
 import ./region { Region }
 import ./shapes { box }
@@ -11,7 +11,11 @@ import ./shapes { box }
 const side = 14
 
 type Square = (Int, Int)
-type Join { a: Int, b: Int, length: Int, squares: Set<Square> }
+type Join { a: Int, b: Int, is_vertical: Bool, length: Int, squares: Set<Square> }
+
+fn Join.is_against(self, chosen: BridgeDirection) -> Bool {
+  chosen is not :any and @is_vertical != (chosen is :vertical)
+}
 
 fn squares_in(place: Bounds) -> List<Square> {
   var squares = List<Square>()
@@ -72,7 +76,11 @@ fn View.join(self, run: Run) -> Join? {
   a = try @pieces.get(try with_ends.first())
   b = try @pieces.get(try with_ends.last())
   squares = Set.of(@squares(run.row, run.from, run.to))
-  if @free.has_all(squares) { Join { a, b, length: run.to - run.from, squares } } else { none }
+  if @free.has_all(squares) {
+    Join { a, b, is_vertical: @is_vertical, length: run.to - run.from, squares }
+  } else {
+    none
+  }
 }
 
 // Wherever one run sticks out past its neighbor, it has to lie against material. So does the square
@@ -117,13 +125,18 @@ fn squares_inside(outline: [Edge]) -> Set<Square> {
   }))
 }
 
-// The pieces that joins can tie to the frame, and the least total length that does it.
-fn reach(joins: [Join]) -> (Set<Int>, Int) {
+// No saving in length makes up for one more join against the chosen direction.
+fn Join.cost(self, chosen: BridgeDirection) -> Int {
+  if @is_against(chosen) { 1_000_000 + @length } else { @length }
+}
+
+// The pieces that joins can tie to the frame, and the least total cost that does it.
+fn reach(joins: [Join], chosen: BridgeDirection = :any) -> (Set<Int>, Int) {
   var held = Set.of([0]), total = 0
-  while joins.filter(join => held.has(join.a) != held.has(join.b)).min_by(join => join.length)
+  while joins.filter(join => held.has(join.a) != held.has(join.b)).min_by(join => join.cost(chosen))
       is some(next) {
     held.extend([next.a, next.b])
-    total += next.length
+    total += next.cost(chosen)
   }
 
   (held, total)
@@ -177,7 +190,14 @@ fn Join.ties(self, piece: Int, anchors: Set<Int>) -> Bool {
 
 fn join_of(placed: Placed) -> Join {
   (a, b) = placed.bridge.pieces
-  Join { a, b, length: placed.bridge.length, squares: squares_inside(placed.bridge.outline) }
+  is_vertical = placed.bridge.direction is :vertical
+  Join {
+    a,
+    b,
+    is_vertical,
+    length: placed.bridge.length,
+    squares: squares_inside(placed.bridge.outline),
+  }
 }
 
 // The joins that could be an island's second bridge. It needn't go beside a neighbor's second
@@ -190,9 +210,9 @@ fn open_choices(plan: Plan, possible: [Join], piece: Int, anchors: Set<Int>) -> 
 }
 
 // The other bridges on an island that lead to the frame, by first bridges and one second bridge.
-fn backups_of(plan: Plan, piece: Int) -> List<Join> {
-  firsts = plan.bridges.filter(each => each.island != piece and not each.is_second).map(join_of)
-  plan.bridges.filter(each => each.is_second).flat_map(second => {
+fn backups_of(bridges: [Placed], piece: Int) -> List<Join> {
+  firsts = bridges.filter(each => each.island != piece and not each.is_second).map(join_of)
+  bridges.filter(each => each.is_second).flat_map(second => {
     route = firsts + [join_of(second)]
     anchors = reach(route.filter(join => join.a != piece and join.b != piece)).0
     route.filter(join => join.ties(piece, anchors))
@@ -234,17 +254,24 @@ fn compare_openings(edit rng: random.Rng, open: Set<Square>, max_width: Int) {
     opening_names: [],
   }
 
-  plan = Plan(job)
-  placed = plan.bridges.map(join_of)
   pieces = number_pieces(open)
   free = open.difference(protected)
   possible =
     [false, true].flat_map(is_vertical => View { is_vertical, pieces, free }.possible_joins(job))
-  (reachable, least_length) = reach(possible)
+  for bridge_direction in BridgeDirection.all {
+    compare_plan(Job { ..job, bridge_direction }, open, pieces, possible)
+  }
+}
+
+fn compare_plan(job: Job, open: Set<Square>, pieces: Map<Square, Int>, possible: [Join]) {
+  plan = Plan(job)
+  placed = plan.bridges.map(join_of)
+  chosen = job.bridge_direction
+  (reachable, least_cost) = reach(possible, chosen)
   expect placed.all(join => possible.has(join))
   expect reach(placed).0 == reachable
-  expect plan.bridges.filter(each => not each.is_second).sum(each => each.bridge.length)
-    == least_length
+  expect plan.bridges.filter(each => not each.is_second).sum(each => join_of(each).cost(chosen))
+    == least_cost
 
   check_tears(job, plan, pieces)
 
@@ -263,20 +290,30 @@ fn compare_openings(edit rng: random.Rng, open: Set<Square>, max_width: Int) {
       reach(plan.bridges.filter(each => each.island != piece and not each.is_second).map(join_of)).0
     is_large = area_of(reachable.difference(anchors), pieces) >= job.large_island_area
     squares = pieces.keys().filter(square => pieces.get(square) == piece)
-    choices = best_spaced(open_choices(plan, possible, piece, anchors), squares, placed[first])
-    backups = best_spaced(backups_of(plan, piece), squares, placed[first])
+    either_way = open_choices(plan, possible, piece, anchors)
+    choices = best_spaced(either_way, squares, placed[first])
+    matching =
+      best_spaced(either_way.filter(join => not join.is_against(chosen)), squares, placed[first])
+    backups = best_spaced(backups_of(plan.bridges, piece), squares, placed[first])
     expect (plan.status(piece) is :no_second_bridge) == (is_large and backups.is_empty())
     if plan.status(piece) is :no_second_bridge { expect choices.is_empty() }
 
-    // Whichever bridge is its second support, no new one could be further from its first.
+    // Whichever bridge is its second support, no new one in the chosen direction could be further
+    // from its first.
     if is_large and plan.status(piece) is :supported {
       expect survives_tear
-      expect best_spaced(backups + choices, squares, placed[first]).any(join => backups.has(join))
+      expect best_spaced(backups + matching, squares, placed[first]).any(join => backups.has(join))
     }
 
     second = plan.bridges.find_where(each => each.island == piece and each.is_second) else continue
     expect is_large and survives_tear
-    expect choices.has(placed[second]) and choices.all(join => join.length >= placed[second].length)
+    best = if matching.is_empty() { choices } else { matching }
+    expect best.has(placed[second]) and best.all(join => join.length >= placed[second].length)
+    if placed[second].is_against(chosen) {
+      expect best_spaced(backups_of(plan.bridges[..second], piece), squares, placed[first])
+        .is_empty()
+    }
+
     for (x, y) in placed[first].squares {
       around = squares_in(Bounds { left: x - 1, bottom: y - 1, right: x + 2, top: y + 2 })
       expect not around.any(square => placed[second].squares.has(square))

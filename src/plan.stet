@@ -229,14 +229,35 @@ fn first_bridges(candidates: [Candidate], supports: [Support]) -> List<Placed> {
 // neighbor. It crosses the corridor of the candidate whose number is `link`.
 type Backup { link: Size, band: Span }
 
-// Gives each large island a backup, as far from its first bridge as it can be. Returns the new
-// bridges, and the large islands that are left with no backup that's clear of their first.
+// An island that has no room in the chosen direction may yet be served by a neighbor whose turn
+// comes later. So it's only excused from that direction once a whole round has left it lacking.
 fn second_bridges(
   job: Job,
   stencil: Stencil,
   candidates: [Candidate],
   supports: [Support],
   is_large: [Bool],  // There's one for each island.
+) -> (List<Placed>, Set<Int>) {
+  proved require support.is_tree(supports), supports.size == stencil.islands.size + 1
+  proved require is_large.size == stencil.islands.size
+
+  var excused = Set<Int>()
+  loop {
+    (bridges, lacking) = back_up_in_turn(job, stencil, candidates, supports, is_large, excused)
+    if job.bridge_direction is :any or excused.has_all(lacking) { return (bridges, lacking) }
+    excused.add_all(lacking)
+  }
+}
+
+// Gives each large island a backup, as far from its first bridge as it can be. Returns the new
+// bridges, and the large islands that are left with no backup that's clear of their first.
+fn back_up_in_turn(
+  job: Job,
+  stencil: Stencil,
+  candidates: [Candidate],
+  supports: [Support],
+  is_large: [Bool],
+  excused: Set<Int>,  // As a last resort, these may get a bridge against the chosen direction.
 ) -> (List<Placed>, Set<Int>) {
   proved require support.is_tree(supports), supports.size == stencil.islands.size + 1
   proved require is_large.size == stencil.islands.size
@@ -269,13 +290,20 @@ fn second_bridges(
     }
 
     spacings = spacing.widest_first(stencil.island(island), candidates[tie.link].bridge)
-    wider = spacings[..find_kept(spacings, backups[island], candidates) else spacings.size]
+    kept = find_kept(spacings, backups[island], candidates)
+    wider = spacings[..kept else spacings.size]
     if wider.is_empty() { continue }
 
     choices = links_at[island].filter(
       link => support.loop_closed_by(supports, links[link]).any(detour => detour.island == island)
     )
-    (link, second) = second_bridge(job, candidates, choices, wider, backups[island]) else continue
+    matching = choices.filter(link => not is_crosswise(job, candidates[link].bridge))
+    var best = second_bridge(job, candidates, matching, wider, backups[island])
+    if best is none and kept is none and excused.has(island) {
+      best = second_bridge(job, candidates, choices, wider, backups[island])
+    }
+
+    (link, second) = best else continue
     bridges.push(Placed { bridge: second, island, is_second: true })
     for detour in support.loop_closed_by(supports, second.pieces) {
       backups[detour.island].push_unique(match detour.through {

@@ -157,3 +157,39 @@ test "two islands that can be joined in the chosen direction share one bridge th
   expect ties(plan) == [(1, 2, 10), (2, 0, 1)]
   expect directions(plan) == [Direction.vertical, :horizontal]
 }
+
+test "a second bridge runs the other way if none fits in the chosen direction" {
+  plan = vertical_plan(letter_o(), [box(5, 0, 20, 6), box(0, 24, 20, 30)], large_area: 1)
+  expect directions(plan) == [Direction.vertical, :horizontal]
+  expect plan.statuses() == [Status.supported]
+}
+
+// The islands share one opening, all of which is protected but the lanes.
+fn plan_with_lanes(islands: [Region], lanes: [Region]) -> Plan {
+  opening = box(0, 0, 40, 40)
+  details = [opening.without(Region.union(lanes))]
+  vertical_plan(opening.without(Region.union(islands)), details, large_area: 100)
+}
+
+test "a neighbor's bridge that's near the first is better than a further one the other way" {
+  islands = [box(5, 5, 35, 10).without(box(8, 6, 12, 10)), box(5, 15, 35, 30)]
+  lanes = [box(5, 0, 7, 5), box(9, 6, 11, 15), box(30, 30, 32, 40), box(35, 8, 40, 10)]
+  plan = plan_with_lanes(islands, lanes)
+  expect ties(plan) == [(1, 0, 5), (2, 1, 9), (2, 0, 10)]
+  expect plan.statuses() == [Status.supported, :supported]
+}
+
+test "no second bridge is turned for an island that a later neighbor's bridge serves" {
+  islands = [box(2, 2, 12, 12), box(20, 2, 30, 12), box(10, 15, 22, 18)]
+  lanes = [box(2, 0, 4, 2), box(28, 0, 30, 2), box(10, 12, 22, 15), box(0, 10, 2, 12)]
+  plan = plan_with_lanes(islands, lanes)
+  expect ties(plan) == [(1, 0, 2), (2, 0, 2), (3, 1, 3), (2, 3, 3)]
+  expect not directions(plan).has(:horizontal) and not plan.statuses().has(:no_second_bridge)
+}
+
+test "a second bridge that has to run the other way also serves the island that it hangs from" {
+  islands = [box(2, 2, 12, 12), box(2, 13, 12, 23)]
+  plan = plan_with_lanes(islands, [box(2, 0, 12, 2), box(6, 12, 8, 13), box(0, 20, 2, 22)])
+  expect ties(plan) == [(1, 0, 2), (2, 1, 1), (2, 0, 2)]
+  expect plan.statuses() == [Status.supported, :supported]
+}
