@@ -32,6 +32,9 @@ Here the thin left stroke is protected, so the bridge crosses the right one, and
 | `protected` | Optional. Shapes that no bridge may cover. They may lie inside one another. |
 | `large_island_area` | Optional. A held island is large, and gets a second bridge, if its load is at least this. The default is (10 × `bridge_width`)². |
 | `max_bridge_length` | Optional. No bridge is longer. |
+| `bridge_direction` | Optional. `vertical`, `horizontal` or `any`, in lower case. The default is `any`, which favors neither. |
+
+With `vertical`, first and second bridges are vertical, however much shorter or better spaced horizontal ones would be. A horizontal bridge is a last resort, for an island that would otherwise be unsupported, or be warned that a second bridge doesn't fit. The report says which way each bridge runs. `horizontal` is the same the other way round.
 
 An island's load is its own area, plus the areas of all the islands that hang from it by first bridges, directly or through others. So a thin ring is large if it carries a heavy middle. Second bridges change no load, and every format prints an island's own area.
 
@@ -49,7 +52,7 @@ Time and memory grow with the number of places where edges meet and of openings 
 
 ## Artwork
 
-Input that starts with `<` is SVG artwork. It needs `--bridge-width`, and takes `--max-bridge-length` and `--large-island-area`. They mean what the job's fields do, in mm or mm², with two decimals at most. A JSON job refuses them.
+Input that starts with `<` is SVG artwork. It needs `--bridge-width`, and takes `--max-bridge-length`, `--large-island-area` and `--bridge-direction`. They mean what the job's fields do, with sizes in mm or mm², to two decimals at most. A JSON job refuses them.
 
 ```svg
 <svg xmlns="http://www.w3.org/2000/svg" width="40mm" height="50mm" viewBox="0 0 40 50">

@@ -1,7 +1,7 @@
 // Makes a job from SVG artwork, in hundredths of a mm.
 import printf
 import ./geometry { Length }
-import ./job { InvalidJob, Job }
+import ./job { BridgeDirection, InvalidJob, Job }
 import ./nesting { Layers, Nested }
 import ./page { Page, units_per_mm }
 import ./region { Region }
@@ -9,28 +9,30 @@ import ./svg/encoding
 import ./svg/picture { Picture, Shape }
 import ./svg/xml
 
-// The options as they were typed, in mm or mm².
-pub data Sizes {
+// The options as they were typed. Sizes are in mm or mm².
+pub data Settings {
   bridge_width: Text? = none,
   max_bridge_length: Text? = none,
   large_island_area: Text? = none,
+  bridge_direction: BridgeDirection? = none,
 }
 
-pub fn Sizes.first_given(self) -> Text? {
+pub fn Settings.first_given(self) -> Text? {
   if @bridge_width is not none { return "--bridge-width" }
   if @max_bridge_length is not none { return "--max-bridge-length" }
   if @large_island_area is not none { return "--large-island-area" }
+  if @bridge_direction is not none { return "--bridge-direction" }
   none
 }
 
-pub fn parse(source: [u8], sizes: Sizes) -> Job {
-  bridge_width = read_length("--bridge-width", sizes.bridge_width) else fail InvalidJob {
+pub fn parse(source: [u8], settings: Settings) -> Job {
+  bridge_width = read_length("--bridge-width", settings.bridge_width) else fail InvalidJob {
     message: "--bridge-width: artwork needs this; give it in mm, such as 2.5",
   }
 
   max_bridge_length =
-    read_length("--max-bridge-length", sizes.max_bridge_length) else job.any_length
-  large_island_area = read_area(sizes.large_island_area) else job.usual_large_area(bridge_width)
+    read_length("--max-bridge-length", settings.max_bridge_length) else job.any_length
+  large_island_area = read_area(settings.large_island_area) else job.usual_large_area(bridge_width)
 
   Picture { page: sheet, shapes } = read_picture(source)
   var black = List<Region>(), red = List<Region>(), opening_names = List<Text>()
@@ -50,6 +52,7 @@ pub fn parse(source: [u8], sizes: Sizes) -> Job {
     bridge_width,
     max_bridge_length,
     large_island_area,
+    bridge_direction: settings.bridge_direction else :any,
     open: openings.union(),
     protected: Region.union(red),
     opening_names,

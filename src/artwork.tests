@@ -4,38 +4,39 @@ fn on_page(content: Str) -> Text {
   "<svg width='40mm' height='40mm' viewBox='0 0 40 40'>{content}</svg>"
 }
 
-fn answer(content: Str, sizes: Sizes = Sizes { bridge_width: "2" }) -> Text {
-  _ = parse(on_page(content), sizes) catch e { return e.message }
+fn answer(content: Str, settings: Settings = Settings { bridge_width: "2" }) -> Text {
+  _ = parse(on_page(content), settings) catch e { return e.message }
   "accepted"
 }
 
 test "sizes are given in mm and mm²" {
-  all = parse(on_page(""), Sizes {
+  all = parse(on_page(""), Settings {
     bridge_width: ".5",
     max_bridge_length: "2.99",
     large_island_area: "90.01",
   })
 
   expect (all.bridge_width, all.max_bridge_length, all.large_island_area) == (50, 299, 900_100)
-  expect parse(on_page(""), Sizes { bridge_width: "2" }).large_island_area == 4_000_000
-  expect answer("", Sizes { bridge_width: "200000", large_island_area: "0" }) == "accepted"
+  expect parse(on_page(""), Settings { bridge_width: "2" }).large_island_area == 4_000_000
+  expect answer("", Settings { bridge_width: "200000", large_island_area: "0" }) == "accepted"
 }
 
 test "a missing or broken size is refused by its option's name" {
   text = each("", ".", "2.505", "-1", ".-1", "1e1", "2mm", "1..", "99999999999999999")
-  expect answer("", Sizes { bridge_width: text }).starts_with("--bridge-width: ")
-  expect answer("", Sizes { bridge_width: "1", max_bridge_length: text })
+  expect answer("", Settings { bridge_width: text }).starts_with("--bridge-width: ")
+  expect answer("", Settings { bridge_width: "1", max_bridge_length: text })
     .starts_with("--max-bridge-length: ")
-  expect answer("", Sizes { bridge_width: "1", large_island_area: text })
+  expect answer("", Settings { bridge_width: "1", large_island_area: text })
     .starts_with("--large-island-area: ")
-  expect answer("", Sizes { bridge_width: each("0", "200000.01") }).starts_with("--bridge-width: ")
-  expect answer("", Sizes {}).starts_with("--bridge-width: ")
+  expect answer("", Settings { bridge_width: each("0", "200000.01") })
+    .starts_with("--bridge-width: ")
+  expect answer("", Settings {}).starts_with("--bridge-width: ")
 }
 
 test "a red shape hides no black, and may run off the page" {
   content =
     "<rect x='5' y='5' width='2' height='3'/><rect x='-9' width='90' height='9' fill='red'/>"
-  given = parse(on_page(content), Sizes { bridge_width: "2" })
+  given = parse(on_page(content), Settings { bridge_width: "2" })
   expect given.open.area() == Fraction(200 * 300) and given.protected.area() == Fraction(9000 * 900)
 }
 

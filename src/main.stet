@@ -1,10 +1,10 @@
 // The command: reads a job, plans its bridges and prints the result.
 import cli
 import io
-import ./artwork { Sizes }
+import ./artwork { Settings }
 import ./drawing
 import ./exact
-import ./job { InvalidJob, Job }
+import ./job { BridgeDirection, InvalidJob, Job }
 import ./plan { Plan }
 import ./report
 import ./svg/encoding
@@ -17,13 +17,14 @@ const exit_lost_output = 3
 
 // Finds the islands that would fall out of a stencil, and ties them back with bridges. JOB is
 // SVG artwork or a JSON file, or standard input if it's left out. Exits with 1 if an island is
-// unsupported.
+// unsupported. If a direction is chosen, a bridge runs the other way only as a last resort.
 data Options {
   job: cli.FileOrDash?,
-  format: Format = :report,  // what to print
-  bridge_width: Text?,       // how wide every bridge is; artwork needs this
-  max_bridge_length: Text?,  // for artwork, how long a bridge may be
-  large_island_area: Text?,  // for artwork, the load that calls for a second bridge
+  format: Format = :report,            // what to print
+  bridge_width: Text?,                 // how wide every bridge is; artwork needs this
+  max_bridge_length: Text?,            // for artwork, how long a bridge may be
+  large_island_area: Text?,            // for artwork, the load that calls for a second bridge
+  bridge_direction: BridgeDirection?,  // for artwork, which way bridges run; any by default
 }
 
 type Format = report | json | svg | preview
@@ -33,14 +34,15 @@ Options is cli.Cli {
   format as "-f --format",
   bridge_width as "--bridge-width MM",
   max_bridge_length as "--max-bridge-length MM",
-  large_island_area as "--large-island-area MM2"
+  large_island_area as "--large-island-area MM2",
+  bridge_direction as "--bridge-direction WAY"
 }
 
 fn read_job(source: [u8], options: Options) -> Job {
-  Options { bridge_width, max_bridge_length, large_island_area, .. } = options
-  sizes = Sizes { bridge_width, max_bridge_length, large_island_area }
-  if encoding.is_markup(source) { return artwork.parse(source, sizes) }
-  if sizes.first_given() is some(option) {
+  Options { bridge_width, max_bridge_length, large_island_area, bridge_direction, .. } = options
+  settings = Settings { bridge_width, max_bridge_length, large_island_area, bridge_direction }
+  if encoding.is_markup(source) { return artwork.parse(source, settings) }
+  if settings.first_given() is some(option) {
     fail InvalidJob { message: "{option}: is only for SVG artwork; set it in the JSON job instead" }
   }
 

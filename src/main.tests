@@ -726,3 +726,48 @@ test "a second bridge isn't turned to be further from the first" with scenarios 
     expect run_command("", input: letter_d) == CommandResult { stdout: expected }
   })
 }
+
+const rgb_sign = """
+  <svg xmlns="http://www.w3.org/2000/svg" width="40mm" height="50mm" viewBox="0 0 40 50">
+  <path id="O" fill="RGB(0, 0, 0)" fill-rule="evenodd" d="M10 10H30V40H10Z M13 17H25V34H13Z"/>
+  <rect x="10" y="34" width="20" height="6" style="fill:rgb(100%,0%,0%)"/>
+  </svg>
+  """
+
+test "artwork takes its direction as an option" with scenarios {
+  expected = """
+    <svg xmlns='http://www.w3.org/2000/svg' width='40mm' height='50mm' viewBox='0 0 40 50'>
+    <g fill='none' stroke='black' stroke-width='0.01'>
+    <path d='M10,40 L30,40 L30,10 L20.25,10 L20.25,17 L25,17 L25,34 L13,34 L13,17 L17.75,17 L17.75,10 L10,10 Z'/>
+    </g>
+    </svg>
+
+    """
+  scenarios.run(main, autostart: false, files: [("sign.svg", rgb_sign)], () => {
+    expect run_command("--bridge-width 2.5 --bridge-direction vertical sign.svg -f svg")
+      == CommandResult { stdout: expected }
+
+    usual = run_command("--bridge-width 2.5 sign.svg")
+    expect usual.stdout.contains("horizontal, length 3,")
+    expect run_command("--bridge-width 2.5 --bridge-direction any sign.svg") == usual
+  })
+}
+
+test "any other direction is refused by its option's name" with scenarios {
+  value = each("diagonal", "Vertical", "vert", "")
+  with_tool(() => {
+    answer = run_command("--bridge-width 2 --bridge-direction={value}", input: rgb_sign)
+    expect answer.exit_code == 2
+      and answer.stdout == ""
+      and answer.stderr.contains("--bridge-direction")
+  })
+}
+
+test "a JSON job refuses a direction that's given as an option" with scenarios {
+  value = each("vertical", "horizontal", "any")
+  message = "--bridge-direction: is only for SVG artwork; set it in the JSON job instead"
+  with_tool(() => {
+    expect run_command("--bridge-direction {value}", input: letter_o)
+      == CommandResult { exit_code: 2, stderr: "stencil-bridges: {message}\n" }
+  })
+}
