@@ -97,12 +97,20 @@ def first_bridges(plan):
     return [bridge for bridge in plan["bridges"] if not bridge["is_second"]]
 
 
-def check_first_bridges(plan, possible):
-    held, least = reach({(bridge.pieces, bridge.length) for bridge in possible})
+def is_against(job, direction):
+    return job.get("bridge_direction", "any") not in ("any", direction)
+
+
+def check_first_bridges(job, plan, possible):
+    def cost(direction, length):
+        """No saving in length makes up for one more bridge against the chosen direction."""
+        return length + 10**12 * is_against(job, direction)
+
+    held, least = reach({(b.pieces, cost(b.direction, b.length)) for b in possible})
     out_of_reach = {island["number"] for island in plan["islands"]} - held
     assert islands_with(plan, "unsupported") == out_of_reach, "the wrong islands are given up"
     assert sorted(b["island"] for b in first_bridges(plan)) == sorted(held - {0}), "not one each"
-    assert sum(bridge["length"] for bridge in first_bridges(plan)) == least, "not the shortest set"
+    assert sum(cost(b["direction"], b["length"]) for b in first_bridges(plan)) == least, "not the best set"
 
 
 def box_around(points):
@@ -157,6 +165,7 @@ def check_second_bridge(job, plan, first, possible, sheet):
     seconds = [b for b in plan["bridges"] if b["is_second"] and b["island"] == island]
     anchors, _ = reach(links_of(bridge for bridge in first_bridges(plan) if bridge is not first))
     choices = open_choices(plan, possible, island, anchors, sheet)
+    matching = [bridge for bridge in choices if not is_against(job, bridge.direction)]
     cells = [cell for cell in sheet.solid if sheet.pieces[cell] == island]
     ladder = list(spacings(cells, sheet.read(first["outline"])))
     backups = [sides_of(bridge, sheet) for bridge in backups_of(plan, first)]
@@ -164,12 +173,18 @@ def check_second_bridge(job, plan, first, possible, sheet):
         assert not any(is_apart(b.parts, *ladder[-1]) for b in choices), "a second bridge does fit"
         assert not any(is_apart(sides, *ladder[-1]) for sides in backups), "a needless warning"
     elif island in large_islands(job, plan):
-        check_spacing(backups, choices, ladder)
+        check_spacing(backups, matching, ladder)
     if not seconds:
         return
 
     [second] = seconds
     assert second["to"] in anchors, "a second bridge leads to an island that hangs from its own"
+    if is_against(job, second["direction"]):
+        earlier = {"bridges": plan["bridges"][: plan["bridges"].index(second)]}
+        others = [b.parts for b in matching] + [sides_of(b, sheet) for b in backups_of(earlier, first)]
+        assert not any(is_apart(parts, *ladder[-1]) for parts in others), "a second bridge is turned needlessly"
+    else:
+        choices = matching
     sides = sides_of(second, sheet)
     for spacing in ladder:
         lengths = [bridge.length for bridge in choices if is_apart(bridge.parts, *spacing)]
@@ -192,7 +207,7 @@ def check_plan(job, plan, sheets, possible):
     check_tears(job, plan, sheets["horizontal"])
 
     possible = [bridge for bridge in possible if bridge.length <= job.get("max_bridge_length", math.inf)]
-    check_first_bridges(plan, possible)
+    check_first_bridges(job, plan, possible)
     for first in first_bridges(plan):
         check_second_bridge(job, plan, first, possible, sheets["horizontal"])
 
@@ -291,10 +306,10 @@ def check_job(job, possible):
         raise
 
 
-def plans_for(draw_job, seed):
+def plans_for(draw_job, seed, **fields):
     """Checks a job with no limit on length, and then with one at or just under a bridge's."""
     rng = random.Random(seed)
-    job = draw_job(rng)
+    job = {**draw_job(rng), **fields}
     # An opening that lies inside another is refused. The job cuts just the same without it.
     while pair := nested.first_nested(job["openings"]):
         nested.check_refusal(job)
