@@ -240,6 +240,12 @@ fn second_bridges(
 ) -> (List<Placed>, Set<Int>) {
   proved require support.is_tree(supports), supports.size == stencil.islands.size + 1
   proved require is_large.size == stencil.islands.size
+  claim every placed in result.0 { has_right_size(job, placed.bridge) }
+  claim every i in 0..is_large.size {
+    if supports[i + 1] is :tied(_) and is_large[i] {
+      result.1.has(i + 1) or survives_tear(result.0, supports, i + 1)
+    }
+  }
 
   var excused = Set<Int>()
   loop {
