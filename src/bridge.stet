@@ -70,6 +70,7 @@ pub fn shortest(
   blocked: [Span] = [],
 ) -> Bridge? {
   claim if result is some(bridge) { bridge.band.width() == width and bridge.length <= max_length }
+  claim if result is some(bridge) { bridge.direction == corridor.direction }
   claim if result is some(bridge) {
     bridge.pieces == (corridor.left_piece, corridor.right_piece)
       and is_free(corridor, bridge.band, bridge.length, blocked)

@@ -52,6 +52,8 @@ pub fn Corridor.span(self) -> Span? {
 }
 
 pub fn find(stencil: Stencil, protected: Region, direction: Direction) -> List<Corridor> {
+  claim every found in result { found.direction == direction }
+
   walls = find_walls(stencil, direction)
   edges = direction.orient(stencil.open.edges())
   var corridors = List<Corridor>(), latest = Map<(Wall, Wall), Int>()

@@ -55,6 +55,32 @@ spec fn has_room(job: Job, across: Corridor) -> Bool {
   }
 }
 
+// The bridge crosses a split of the pieces, and none of the corridors that has room does. So no
+// chain of bridges across those could join its ends.
+spec fn has_no_substitute(
+  job: Job,
+  placed: Bridge,
+  piece_count: Int,
+  corridors: [Corridor],
+) -> Bool {
+  any split: List<Support> {
+    split.size == piece_count
+      and support.divides(split, placed.pieces)
+      and every across in corridors {
+        if has_room(job, across) {
+          not support.divides(split, (across.left_piece, across.right_piece))
+        }
+      }
+  }
+}
+
+spec fn is_chosen(job: Job, direction: Direction) -> Bool {
+  match direction {
+    :horizontal => job.bridge_direction is :horizontal
+    :vertical => job.bridge_direction is :vertical
+  }
+}
+
 pub fn Plan.new(job: Job) -> Plan {
   // No island falls out unannounced.
   claim result.supports.size == result.islands.size + 1
@@ -70,6 +96,19 @@ pub fn Plan.new(job: Job) -> Plan {
       if has_room(job, across) {
         (result.status(across.left_piece) is :unsupported)
           == (result.status(across.right_piece) is :unsupported)
+      }
+    }
+  }
+
+  // A first bridge runs against the chosen direction only if no chain of bridges in that direction,
+  // however long, could do its job.
+  claim every direction: Direction {
+    corridors = corridor.find(Stencil(job.open), job.protected, direction)
+    every placed in result.bridges {
+      if is_chosen(job, direction)
+          and placed.bridge.direction != direction
+          and not placed.is_second {
+        has_no_substitute(job, placed.bridge, result.supports.size, corridors)
       }
     }
   }
@@ -162,6 +201,7 @@ pub fn Plan.unsupported_outlines(self) -> List<Ring> {
 spec fn is_offered(job: Job, across: Corridor, candidates: [Candidate]) -> Bool {
   not has_room(job, across) or any candidate in candidates {
     candidate.bridge.pieces == (across.left_piece, across.right_piece)
+      and candidate.bridge.direction == across.direction
   }
 }
 
@@ -172,6 +212,12 @@ fn find_candidates(job: Job, stencil: Stencil) -> List<Candidate> {
   claim every direction: Direction {
     every across in corridor.find(stencil, job.protected, direction) {
       is_offered(job, across, result)
+    }
+  }
+
+  claim every i, candidate in result {
+    every earlier in 0..i {
+      if is_crosswise(job, result[earlier].bridge) { is_crosswise(job, candidate.bridge) }
     }
   }
 
@@ -212,7 +258,11 @@ spec fn is_built(held: Support, candidates: [Candidate], bridges: [Placed]) -> B
 fn first_bridges(candidates: [Candidate], supports: [Support]) -> List<Placed> {
   claim every held in supports { is_built(held, candidates, result) }
   claim every placed in result {
-    any candidate in candidates { placed.bridge == candidate.bridge }
+    any held in supports {
+      held is :tied(tie)
+        and tie.link < candidates.size
+        and placed.bridge == candidates[tie.link].bridge
+    }
   }
 
   var bridges = List<Placed>()
@@ -240,7 +290,7 @@ fn second_bridges(
 ) -> (List<Placed>, Set<Int>) {
   proved require support.is_tree(supports), supports.size == stencil.islands.size + 1
   proved require is_large.size == stencil.islands.size
-  claim every placed in result.0 { has_right_size(job, placed.bridge) }
+  claim every placed in result.0 { placed.is_second and has_right_size(job, placed.bridge) }
   claim every i in 0..is_large.size {
     if supports[i + 1] is :tied(_) and is_large[i] {
       result.1.has(i + 1) or survives_tear(result.0, supports, i + 1)
@@ -267,7 +317,7 @@ fn back_up_in_turn(
 ) -> (List<Placed>, Set<Int>) {
   proved require support.is_tree(supports), supports.size == stencil.islands.size + 1
   proved require is_large.size == stencil.islands.size
-  claim every placed in result.0 { has_right_size(job, placed.bridge) }
+  claim every placed in result.0 { placed.is_second and has_right_size(job, placed.bridge) }
   claim every i in 0..is_large.size {
     if supports[i + 1] is :tied(_) and is_large[i] {
       result.1.has(i + 1) or survives_tear(result.0, supports, i + 1)

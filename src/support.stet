@@ -36,6 +36,23 @@ pub spec fn joins(link: Link, a: Int, b: Int) -> Bool {
   (link.0 == a and link.1 == b) or (link.0 == b and link.1 == a)
 }
 
+// The link has one end among the pieces that are held, and one among the rest.
+pub spec fn divides(supports: [Support], link: Link) -> Bool {
+  link.0 < supports.size
+    and link.1 < supports.size
+    and is_held(supports, link.0) != is_held(supports, link.1)
+}
+
+// The pieces can be split in two so that this is the first link across. So no chain of earlier
+// links joins its ends.
+pub spec fn is_first_across(piece_count: Int, links: [Link], link: Int) -> Bool {
+  0 <= link < links.size and any split: List<Support> {
+    split.size == piece_count
+      and divides(split, links[link])
+      and every earlier in 0..link { not divides(split, links[earlier]) }
+  }
+}
+
 // Grows a tree from the frame, always by the first link that reaches a new piece (Prim's
 // algorithm). If the links are in order of length, no tree over those pieces is shorter.
 pub fn connect(piece_count: Size, links: [Link]) -> List<Support> {
@@ -49,6 +66,11 @@ pub fn connect(piece_count: Size, links: [Link]) -> List<Support> {
   // No island is given up while a link could join it to something that's held.
   claim every link in links { is_held(result, link.0) == is_held(result, link.1) }
 
+  // A link is only used where earlier ones couldn't do its job.
+  claim every held in result {
+    if held is :tied(tie) { is_first_across(piece_count, links, tie.link) }
+  }
+
   links_at = links_by_piece(piece_count, links)
   var supports = List.filled(piece_count, Support.unsupported)
   supports[frame] = :fixed
@@ -59,6 +81,8 @@ pub fn connect(piece_count: Size, links: [Link]) -> List<Support> {
     invariant every i, link in links {
       is_held(supports, link.0) == is_held(supports, link.1) or waiting.items().has(i)
     }
+
+    invariant is_heap(waiting.items(), (a, b) => a < b)
 
     link = waiting.pop((a, b) => a < b) else break
     (one, other) = links[link]
@@ -83,6 +107,9 @@ fn Support.depth(self) -> Int? {
 fn offer(edit waiting: Heap<Size>, links: [Size]) {
   claim every link in (old waiting).items() { waiting.items().has(link) }
   claim every link in links { waiting.items().has(link) }
+  claim if is_heap((old waiting).items(), (a, b) => a < b) {
+    is_heap(waiting.items(), (a, b) => a < b)
+  }
 
   for link in links { waiting.push(link, (a, b) => a < b) }
 }
