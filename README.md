@@ -85,16 +85,18 @@ For artwork, the report and warnings are in mm and mm², and the JSON is in hund
 
 ## What's proved, checked and tested
 
-The proofs start from the islands and the corridors that the program finds. A corridor is an open stretch between two pieces, with no detail in it. Finding those is only tested.
+The proofs start from the islands and the corridors that the program finds. A piece is an island or the frame, and a corridor is an open stretch between two pieces, with no detail in it. Finding and measuring those is only tested.
+
+For artwork, the proofs and checks are about the rounded polygons, not the drawing. Where black shapes meet along a slant or a curve without overlapping, rounding can leave a hairline that counts as material. A letter's middle may then hang by that alone, with no warning, so overlap such shapes (see REVIEWS.md).
 
 **Proved,** for every run that gives a plan
 - Every island has a chain of the plan's bridges to the frame, or is marked unsupported. If any is marked, the command doesn't exit with 0.
 - No island is marked unsupported while a corridor has room for a bridge from it to the frame, or to an island that's held.
 - A first bridge runs against the chosen direction only if no chain of bridges in that direction could join its two pieces.
-- In each corridor, however its walls slant, a bridge is found if one fits, and none that's a unit shorter would fit.
+- The search of a corridor finds its shortest bridge, to the unit, if any fits, however its walls slant. That the plan picks the shortest of those is only tested.
 - Every bridge is placed between sides that are `bridge_width` apart, and its length is at most `max_bridge_length`.
-- An island that's large by its own area or its load, and gets no warning, has another route to the frame, through a second bridge, which may be a neighbor's. This proof rounds each area in a load down to 18 decimal places, and a closer call is only tested. That the route leaves the island apart from its first bridge is only tested too, and so is that a warning is deserved.
-- Lines are crossed exactly, with no rounding or overflow.
+- A large island is marked for a warning, or would still reach the frame without its first bridge, through a second bridge of its own or a neighbor's. The proof counts areas to 18 decimal places. That its two supports are apart, and that a warning is deserved, are only tested.
+- The point where two lines cross is worked out exactly, with no rounding or overflow.
 
 Those proofs are about where a bridge is placed and which pieces it's between. Its outline is left to the checks below.
 
@@ -105,12 +107,13 @@ Those proofs are about where a bridge is placed and which pieces it's between. I
 - No bridge covers any of a protected detail.
 
 **Only tested**
-- Reading artwork: that it's cut to within 0.02 mm or refused, that no bridge reaches further than that into a red shape, and that no opening meets the page's edge. What's proved and checked above is about the polygons that it becomes.
+- Reading artwork: that it's cut to within 0.02 mm or refused, that no bridge reaches further than that into a red shape, and that no opening meets the page's edge.
 - That a job is refused for an opening inside another exactly when it has one.
 - Reading the job, finding the islands and the corridors, and that no small island is taken for a large one.
-- That no set of first bridges has fewer against the chosen direction, or as few and is shorter in total.
-- That a second bridge is placed if one fits, as far from the first and then as short as it can be, unless a neighbor's bridge does as well. A chosen direction comes before both, and is left only for an island that would otherwise get a warning.
+- That as few first bridges as possible run against the chosen direction, and that their total length is then the least it can be.
+- That a second bridge is placed if one fits, as far from the first and then as short as it can be, unless a neighbor's bridge does as well.
+- That a second bridge runs in the chosen direction, whatever that costs in spacing or length, unless its island would get a warning with the bridges placed so far. It stays even if a later bridge makes it needless.
 - The outlines, and the geometry that the checks rely on.
-- The printing, including that the SVGs and the report are the exact plan rounded to thousandths. The checks run before that rounding.
+- The printing, including that each marked island is named, and that the SVGs and the report are the exact plan rounded to thousandths. The checks run before that rounding.
 
 src/model.tests compares plans with a search of every square on a grid, and tears each bridge in turn. test/slanted.py, which needs python3, checks leaning letters, tangled polygons and crowded openings in all four formats, with exact geometry and a search for bridges of its own. Where a corridor has more than 64 places for a bridge, that search tries enough to find the shortest, but could miss room for a second. The grid is planned in each direction, and test/directed.py runs the slanted checks with one chosen. src/nesting.tests and test/nested.py compare the refusal of nested openings with slow models, on a grid and on slanted shapes. test/speed.py checks that jobs with many slanted crossings, and pages of thousands of letters, aren't far slower than a square lattice. test/artwork.py compares the cutting files of random drawings with their true curves, which it works out by itself, and test/lettering.py times 2,000 curved letters. No test compares artwork with another program's rendering.
