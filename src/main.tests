@@ -771,3 +771,42 @@ test "a JSON job refuses a direction that's given as an option" with scenarios {
       == CommandResult { exit_code: 2, stderr: "stencil-bridges: {message}\n" }
   })
 }
+
+test "a hole inside another hole is refused" with scenarios {
+  copyright = """
+    \{"bridge_width": 2, "openings": [\{"outline": [[0,0],[60,0],[60,60],[0,60]],
+      "holes": [[[5,5],[55,5],[55,55],[5,55]], [[20,20],[40,20],[40,40],[20,40]]]}]}
+    """
+  message =
+    `"openings[0].holes[1]": lies inside holes[0]; list it as a shape of its own, or remove it`
+  with_tool(() => {
+    expect run_command("", input: copyright)
+      == CommandResult { exit_code: 2, stderr: "stencil-bridges: {message}\n" }
+  })
+}
+
+test "a hole that touches the one around it is accepted" with scenarios {
+  touching = """
+    \{"bridge_width": 2, "openings": [\{"name": "O", "outline": [[0,0],[20,0],[20,30],[0,30]],
+      "holes": [[[3,6],[15,6],[15,24],[3,24]], [[15,15],[10,18],[10,12]]]}]}
+    """
+  expected = """
+    Cutting outlines
+      (0, 0) (20, 0) (20, 30) (0, 30) (0, 16) (3, 16) (3, 24) (15, 24) (15, 6) (3, 6) (3, 14) (0, 14)
+
+    Islands
+      island 1 in O at (3, 6), area 216: supported
+
+    Bridges
+      island 1 to the frame: horizontal, length 3, x 0 to 3, y 14 to 16
+
+    Open area
+      before: 384
+      after: 378
+      lost: 6
+
+    """
+  with_tool(() => {
+    expect run_command("", input: touching) == CommandResult { stdout: expected }
+  })
+}
