@@ -1,4 +1,4 @@
-// Compares the refusal of nested openings with a slow model, on a small grid of squares.
+// Compares the refusals of nested openings and holes with a slow model, on a small grid of squares.
 import json
 import random
 import ./bounds { Bounds }
@@ -28,7 +28,22 @@ fn Drawn.lies_inside(self, other: Drawn) -> Bool {
   @squares().all(((x, y)) => steps.all(dx => steps.all(dy => other.cuts((x + dx, y + dy)))))
 }
 
-fn expected_answer(openings: [Drawn]) -> Text {
+fn hole_refusal(shapes: [Drawn], field: Str) -> Text? {
+  for i, shape in shapes {
+    holes = shape.holes.map(outline => Drawn { outline, holes: [] })
+    for inner, hole in holes {
+      outer = holes.find_where(other => hole.lies_inside(other)) else continue
+      advice = "list it as a shape of its own, or remove it"
+      return "\"{field}[{i}].holes[{inner}]\": lies inside holes[{outer}]; {advice}"
+    }
+  }
+
+  none
+}
+
+fn expected_answer(openings: [Drawn], details: [Drawn]) -> Text {
+  if hole_refusal(openings, "openings") is some(message) { return message }
+  if hole_refusal(details, "protected") is some(message) { return message }
   for inner, opening in openings {
     outer = openings.find_where(other => opening.lies_inside(other)) else continue
     advice = "list it in that shape's holes, or remove it"
@@ -45,14 +60,19 @@ fn polygon_text(edit rng: random.Rng, box: Bounds) -> Text {
   json.encode(corners)
 }
 
-fn answer(edit rng: random.Rng, openings: [Drawn]) -> Text {
-  shapes = openings
-    .map(opening => {
-      holes = opening.holes.map(hole => polygon_text(edit rng, hole)).join(",")
-      "\{\"outline\": {polygon_text(edit rng, opening.outline)}, \"holes\": [{holes}]}"
+fn shapes_text(edit rng: random.Rng, shapes: [Drawn]) -> Text {
+  shapes
+    .map(shape => {
+      holes = shape.holes.map(hole => polygon_text(edit rng, hole)).join(",")
+      "\{\"outline\": {polygon_text(edit rng, shape.outline)}, \"holes\": [{holes}]}"
     })
     .join(",")
-  _ = job.parse("\{\"bridge_width\": 1, \"openings\": [{shapes}]}") catch e { return e.message }
+}
+
+fn answer(edit rng: random.Rng, openings: [Drawn], details: [Drawn]) -> Text {
+  (open, protected) = (shapes_text(edit rng, openings), shapes_text(edit rng, details))
+  source = "\{\"bridge_width\": 1, \"openings\": [{open}], \"protected\": [{protected}]}"
+  _ = job.parse(source) catch e { return e.message }
   "accepted"
 }
 
@@ -65,7 +85,7 @@ fn box_within(edit rng: random.Rng, around: Bounds) -> Bounds {
 
 // Each is drawn within the sheet or an earlier outline, so they often nest or just fail to. Holes
 // may overlap, open to the outside, or cut their shape in two.
-fn random_openings(edit rng: random.Rng) -> List<Drawn> {
+fn random_shapes(edit rng: random.Rng) -> List<Drawn> {
   var openings = List<Drawn>()
   var places: List<Bounds> = [Bounds { left: 0, bottom: 0, right: 16, top: 16 }]
   for _ in 0..2 + rng.below(4) {
@@ -84,10 +104,10 @@ fn random_openings(edit rng: random.Rng) -> List<Drawn> {
   openings
 }
 
-test "a job is refused just if an opening lies inside another, and names the first" (seed: u64) {
+test "a job is refused just if an opening or a hole is nested, and names the first" (seed: u64) {
   var rng = random.new(seed)
-  for _ in 0..10 {
-    openings = random_openings(edit rng)
-    expect answer(edit rng, openings) == expected_answer(openings)
+  for _ in 0..15 {
+    (openings, details) = (random_shapes(edit rng), random_shapes(edit rng))
+    expect answer(edit rng, openings, details) == expected_answer(openings, details)
   }
 }

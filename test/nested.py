@@ -1,5 +1,5 @@
 #!/usr/bin/env python3
-"""Checks which slanted and tangled jobs the built program refuses for an opening inside another."""
+"""Checks which slanted and tangled jobs the built program refuses for an opening or a hole inside another."""
 import itertools
 import json
 import os
@@ -27,16 +27,27 @@ def first_nested(openings):
     return next(((i, j) for i, j in pairs if lies_inside(openings[i], openings[j])), None)
 
 
+def first_refusal(job):
+    """Returns the message, and the list and the position of what it's about."""
+    for field in ("openings", "protected"):
+        for i, shape in enumerate(job.get(field, [])):
+            if pair := first_nested([{"outline": hole, "holes": []} for hole in shape["holes"]]):
+                message = f'"{field}[{i}].holes[%d]": lies inside holes[%d]; list it as a shape of its own, or remove it'
+                return message % pair, shape["holes"], pair[0]
+    if pair := first_nested(job["openings"]):
+        message = '"openings[%d]": lies inside openings[%d]; list it in that shape\'s holes, or remove it'
+        return message % pair, job["openings"], pair[0]
+
+
 def check_refusal(job):
     """Returns whether the job is refused."""
     result = subprocess.run([os.environ["PROGRAM"]], input=json.dumps(job), capture_output=True, text=True)
-    if nested := first_nested(job["openings"]):
-        message = '"openings[%d]": lies inside openings[%d]; list it in that shape\'s holes, or remove it'
-        expected = 2, "", f"stencil-bridges: {message % nested}\n"
+    if refusal := first_refusal(job):
+        expected = 2, "", f"stencil-bridges: {refusal[0]}\n"
         assert (result.returncode, result.stdout, result.stderr) == expected, json.dumps(job)
     else:
         assert result.returncode in (0, 1), json.dumps(job)
-    return bool(nested)
+    return bool(refusal)
 
 
 def random_job(rng):
@@ -60,10 +71,19 @@ def random_job(rng):
     return {"bridge_width": unit, "openings": [shape(rng.randint(1, 7)) for _ in range(rng.randint(2, 3))]}
 
 
+def holed_job(rng):
+    """The same outlines, as the holes of one opening or detail."""
+    job, far = random_job(rng), 10**7
+    holes = [shape["outline"] for shape in job["openings"]]
+    plate = {"outline": [[-far, -far], [far, -far], [far, far], [-far, far]], "holes": holes}
+    return {**job, "openings": [], rng.choice(["openings", "protected"]): [plate]}
+
+
 def main(job_count):
-    refused = sum(check_refusal(random_job(random.Random(seed))) for seed in range(job_count))
-    print(f"{refused} of {job_count} refused")
-    assert job_count / 5 <= refused <= job_count * 4 / 5, "the jobs are too alike to show much"
+    for draw_job in (random_job, holed_job):
+        refused = sum(check_refusal(draw_job(random.Random(seed))) for seed in range(job_count))
+        print(f"{refused} of {job_count} refused")
+        assert job_count / 5 <= refused <= job_count * 4 / 5, "the jobs are too alike to show much"
 
 
 if __name__ == "__main__":

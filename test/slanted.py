@@ -310,10 +310,11 @@ def plans_for(draw_job, seed, **fields):
     """Checks a job with no limit on length, and then with one at or just under a bridge's."""
     rng = random.Random(seed)
     job = {**draw_job(rng), **fields}
-    # An opening that lies inside another is refused. The job cuts just the same without it.
-    while pair := nested.first_nested(job["openings"]):
+    # An opening or a hole that lies inside another is refused. The job cuts just the same without it.
+    while refusal := nested.first_refusal(job):
         nested.check_refusal(job)
-        del job["openings"][pair[0]]
+        _, shapes, position = refusal
+        del shapes[position]
     possible = possible_bridges(job)
     plans = [check_job(job, possible)]
     if bridges := plans[0]["bridges"]:
