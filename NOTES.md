@@ -11,7 +11,7 @@
 5. The old and new open areas differ by exactly the material added.
 6. A large island with no warning has a real second support: another bridge on it, clear of its first, that keeps it in if the first tears.
 7. If any one bridge tears, the islands that come loose total less than `large_island_area`, or none come loose, or a warning names the island that this bridge holds.
-8. A job is refused for an opening inside another exactly when it has one.
+8. A job is refused for an opening inside another, or a hole inside another of its shape, exactly when it has one.
 9. Artwork is cut as it's drawn, or is refused. Every point that's over 0.02 mm from the black shapes' true edges is open or bridged in the cutting file exactly when it's black, at any scale.
 10. No bridge reaches over 0.02 mm into a red shape as it's drawn.
 11. No bridge runs against the chosen direction merely to be shorter or better spaced.
@@ -24,6 +24,7 @@
 - Material that's held only by a corner is an island.
 - A polygon that crosses itself covers all that it winds around. One with no area is refused, and so are holes that stick out of their outline or leave nothing of it.
 - The refusal of an opening inside another comes after all the others. It names the first such opening and the first that it lies inside, in a JSON job by position even if they have names.
+- The refusal of a hole inside another comes just before that. It names the first such hole, taking openings before details, and the first that it lies inside.
 - Islands are numbered by their lowest corners, from bottom to top and then from left to right. An island's area leaves out the openings in it.
 - A bridge's sides are at whole numbers. Its length is the longest line along it, rounded up.
 - Each end of a bridge lies on one unbroken stretch of edge, which may slant, bend or step, but not double back. The material behind it may be of any thickness, but another opening mustn't touch it.

@@ -46,6 +46,10 @@ The middle of an O goes in `holes`. As a second opening it would just be cut awa
 
 An opening lies inside another if all that it cuts is within what that one cuts (its outline less its holes), and doesn't touch the border of that, even at a point. So one that repeats, touches or crosses another is accepted, as is one that only several others cover between them.
 
+In the same sense, no hole may lie inside another hole of its shape, open or protected. The C of a © is a shape of its own:
+
+    stencil-bridges: "openings[0].holes[1]": lies inside holes[0]; list it as a shape of its own, or remove it
+
 Material of any thickness holds. A hairline neck or sliver counts as sound and gets no warning, though a cutter may go through it.
 
 Time and memory grow with the number of places where edges meet and of openings that overlap, so thousands of shapes that all overlap one another can take gigabytes.
@@ -108,7 +112,7 @@ Those proofs are about where a bridge is placed and which pieces it's between. I
 
 **Only tested**
 - Reading artwork: that it's cut to within 0.02 mm or refused, that no bridge reaches further than that into a red shape, and that no opening meets the page's edge.
-- That a job is refused for an opening inside another exactly when it has one.
+- That a job is refused for an opening or a hole inside another exactly when it has one.
 - Reading the job, finding the islands and the corridors, and that no small island is taken for a large one.
 - That as few first bridges as possible run against the chosen direction, and that their total length is then the least it can be.
 - That a second bridge is placed if one fits, as far from the first and then as short as it can be, unless a neighbor's bridge does as well.
@@ -116,4 +120,4 @@ Those proofs are about where a bridge is placed and which pieces it's between. I
 - The outlines, and the geometry that the checks rely on.
 - The printing, including that each marked island is named, and that the SVGs and the report are the exact plan rounded to thousandths. The checks run before that rounding.
 
-src/model.tests compares plans with a search of every square on a grid, and tears each bridge in turn. test/slanted.py, which needs python3, checks leaning letters, tangled polygons and crowded openings in all four formats, with exact geometry and a search for bridges of its own. Where a corridor has more than 64 places for a bridge, that search tries enough to find the shortest, but could miss room for a second. The grid is planned in each direction, and test/directed.py runs the slanted checks with one chosen. src/nesting.tests and test/nested.py compare the refusal of nested openings with slow models, on a grid and on slanted shapes. test/speed.py checks that jobs with many slanted crossings, and pages of thousands of letters, aren't far slower than a square lattice. test/artwork.py compares the cutting files of random drawings with their true curves, which it works out by itself, and test/lettering.py times 2,000 curved letters. No test compares artwork with another program's rendering.
+src/model.tests compares plans with a search of every square on a grid, and tears each bridge in turn. test/slanted.py, which needs python3, checks leaning letters, tangled polygons and crowded openings in all four formats, with exact geometry and a search for bridges of its own. Where a corridor has more than 64 places for a bridge, that search tries enough to find the shortest, but could miss room for a second. The grid is planned in each direction, and test/directed.py runs the slanted checks with one chosen. src/nesting.tests and test/nested.py compare the refusals of nested openings and holes with slow models, on a grid and on slanted shapes. test/speed.py checks that jobs with many slanted crossings, and pages of thousands of letters, aren't far slower than a square lattice. test/artwork.py compares the cutting files of random drawings with their true curves, which it works out by itself, and test/lettering.py times 2,000 curved letters. No test compares artwork with another program's rendering.

@@ -66,8 +66,11 @@ pub data InvalidJob { message: Text }
 
 pub fn parse(source: [u8]) -> Job {
   file = json.decode_strict<JobFile>(source) catch e { fail InvalidJob { message: "{e}" } }
-  openings = Layers(fill_shapes(file.openings, "openings"))
+  cuts = fill_shapes(file.openings, "openings")
   details = fill_shapes(file.protected, "protected")
+  refuse_nested_holes(cuts, "openings")
+  refuse_nested_holes(details, "protected")
+  openings = Layers(cuts.map(filled => filled.region))
   refuse_nested(openings)
   Job {
     bridge_width: file.bridge_width,
@@ -75,7 +78,7 @@ pub fn parse(source: [u8]) -> Job {
     large_island_area: file.large_island_area else usual_large_area(file.bridge_width),
     bridge_direction: file.bridge_direction,
     open: openings.union(),
-    protected: Region.union(details),
+    protected: Region.union(details.map(filled => filled.region)),
     opening_names: List.filled_by(
       file.openings.size,
       i => file.openings[i].name else "openings[{i}]",
@@ -90,18 +93,32 @@ fn refuse_nested(openings: Layers) {
   fail InvalidJob { message: "\"openings[{inner}]\": lies inside openings[{outer}]; {advice}" }
 }
 
-fn fill_shapes(shapes: [Shape], field: Str) -> List<Region> {
+// Such a hole would leave nothing more, and may be a shape that was meant to stand in the other.
+fn refuse_nested_holes(shapes: [Filled], field: Str) {
+  for i, shape in shapes {
+    Nested { inner, outer } = shape.nested_hole else continue
+    advice = "list it as a shape of its own, or remove it"
+    fail InvalidJob {
+      message: "\"{field}[{i}].holes[{inner}]\": lies inside holes[{outer}]; {advice}",
+    }
+  }
+}
+
+type Filled { region: Region, nested_hole: Nested? }
+
+fn fill_shapes(shapes: [Shape], field: Str) -> List<Filled> {
   List.filled_by(shapes.size, i => fill_shape(shapes[i], i, "{field}[{i}]"))
 }
 
-fn fill_shape(shape: Shape, number: Int, path: Str) -> Region {
+fn fill_shape(shape: Shape, number: Int, path: Str) -> Filled {
   // No letter or detail is dropped without a word.
-  claim if succeeds { not result.is_empty() }
+  claim if succeeds { not result.region.is_empty() }
 
   outline = fill_polygon(shape.outline, number, "{path}.outline")
-  holes = Region.union(
+  layers = Layers(
     List.filled_by(shape.holes.size, i => fill_polygon(shape.holes[i], number, "{path}.holes[{i}]"))
   )
+  holes = layers.union()
 
   // A hole that's listed under the wrong shape would otherwise be cut away with no warning.
   if not holes.is_empty() and not holes.without(outline).is_empty() {
@@ -113,7 +130,7 @@ fn fill_shape(shape: Shape, number: Int, path: Str) -> Region {
     fail InvalidJob { message: "\"{path}.holes\": leave nothing of the outline" }
   }
 
-  filled
+  Filled { region: filled, nested_hole: layers.first_nested() }
 }
 
 // A polygon with no area is refused, since as a detail it would protect nothing.

@@ -58,6 +58,16 @@ test "details may lie inside one another, and any other mistake comes before a n
     == `"protected[0].outline": encloses no area`
 }
 
+test "any other mistake comes before a nested hole, except for a nested opening" {
+  holes = "[[1,1],[9,1],[1,9]], [[2,2],[4,2],[2,4]]"
+  plate = "\{\"outline\": [[0,0],[20,0],[20,20],[0,20]], \"holes\": [{holes}]}"
+  flat = `{"outline": [[0,0],[1,1],[2,2]]}`
+  expect refusal("\{\"bridge_width\": 2, \"openings\": [{plate}], \"protected\": [{flat}]}")
+    == `"protected[0].outline": encloses no area`
+  expect refusal(with_openings("{big_square},{small_square},{plate}"))
+    .starts_with(`"openings[2].holes[1]": lies inside holes[0];`)
+}
+
 // Whether an opening lies inside a 20 by 20 square with these holes.
 fn is_nested(opening: Str, holes: Str) -> Bool {
   plate = "\{\"outline\": [[0,0],[20,0],[20,20],[0,20]], \"holes\": [{holes}]}"
