@@ -810,3 +810,20 @@ test "a hole that touches the one around it is accepted" with scenarios {
     expect run_command("", input: touching) == CommandResult { stdout: expected }
   })
 }
+
+fn on_square_page(content: [Str]) -> Text {
+  size = `width="110mm" height="110mm" viewBox="0 0 110 110"`
+  "<svg xmlns='http://www.w3.org/2000/svg' {size}>{content.join("")}</svg>"
+}
+
+test "a red shape in no namespace is refused" with scenarios {
+  sign = on_square_page([
+    `<path fill-rule="evenodd" d="M10 10h40v40H10Z M13 20h27v20H13Z"/>`,
+    `<rect id="keep" xmlns="" x="5" y="5" width="10" height="50" fill="red"/>`,
+  ])
+  message = `"keep": is in no namespace; give it xmlns="http://www.w3.org/2000/svg", or remove it`
+  with_tool(() => {
+    expect run_command("--bridge-width 2", input: sign)
+      == CommandResult { exit_code: 2, stderr: "stencil-bridges: {message}\n" }
+  })
+}
