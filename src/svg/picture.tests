@@ -22,6 +22,49 @@ test "SVG's namespace may have a prefix, or be left out" {
   expect outcome_of("<html {box}/>") == "refused html 1"
 }
 
+test "an element in no namespace is refused just if it would show as SVG" {
+  (tag, rest) = each(
+    ("rect", "width='9' height='9'>"),
+    ("circle", "r='1' fill='red'>"),
+    ("ellipse", "rx='1' ry='2' fill='white'>"),
+    ("path", "d='M1 1h2v2z'>"),
+    ("polygon", "points='1 1 3 1 3 3' visibility='visible'>"),
+    ("polyline", "points='1 1 3 1 3 3' fill='none'>"),
+    ("line", "x2='5'>"),
+    ("text", ">A"),
+    ("text", "> "),
+    ("use", "href='#y'>"),
+    ("image", ">"),
+    ("foreignObject", ">"),
+    ("style", ">"),
+    ("title", ">A"),
+    ("g", ">"),
+  )
+  around = each("", "fill='none'", "stroke='red'", "display='none'", "visibility='hidden'")
+  shows = outcome("<g {around}><{tag} id='x' {rest}</{tag}></g>") != ""
+  expect outcome("<g {around}><{tag} id='x' xmlns='' {rest}</{tag}></g>")
+    == if shows { "refused x" } else { "" }
+}
+
+test "a group in no namespace is refused for what's in it" {
+  tag = each("g", "a", "svg", "switch")
+  expect outcome("<{tag} xmlns=''><rect {box}/></{tag}>") == "refused rect 1"
+  expect outcome("<{tag} xmlns=''><rect xmlns='{svg_namespace}' {box}/></{tag}>")
+    == "refused {tag} 1"
+  expect outcome("<{tag} xmlns=''><rect {box} fill='none'/><rect/></{tag}>") == ""
+}
+
+test "an editor's data in no namespace is skipped" {
+  tag = each("metadata", "ed:layer")
+  expect outcome("<{tag}><g xmlns='' only='1'><rect {box}/><style/></g></{tag}>") == ""
+  expect outcome("<guide xmlns='' only='1'>A<rect {box}/><style/></guide><set xmlns=''/>") == ""
+}
+
+test "an element in no namespace counts SVG's in its name, but isn't counted in theirs" {
+  expect outcome("<rect/><rect xmlns=''/><rect xmlns='' {box}/>") == "refused rect 3"
+  expect outcome("<rect/><rect xmlns=''/><rect/>") == "rect 1, rect 2"
+}
+
 test "definitions and editors' elements are skipped with all that's in them" {
   tag = each(
     "defs",
