@@ -48,6 +48,7 @@
 - A size in an option is plain digits with at most two after the point, so `2.500` and `1e1` are refused.
 - A file may be in UTF-8, in UTF-16 with a byte-order mark, or in ISO-8859-1 if it says so. It needn't name SVG's namespace. Its DOCTYPE may declare entities of plain text, but no default attributes.
 - An editor's own element is one in another namespace. It's skipped with all that's in it, and isn't counted in the names of SVG's elements.
+- Where the page names SVG's namespace, an element in none is refused if it would paint as SVG, or is a style sheet. In a group of them, the shape that paints is named, and its number counts SVG's elements too. One is an editor's own if SVG has no such tag, or if it's in `metadata` or an editor's element.
 - A shape's lengths may have the page's units, `pc` or `%`. `preserveAspectRatio` is obeyed, and a link (`a`) is a group.
 - The paint `transparent` is no paint, and a stroke of no width isn't visible. A `line` with no stroke, and `text` with no characters, paint nothing.
 - Broken geometry, a clip or a mask is passed over if nothing in its element paints. A broken `style` or `transform` is passed over only under `display: none` or an `opacity` of 0. A filter or a marker can paint by itself, so it's refused even on an unpainted shape.

@@ -17,7 +17,18 @@ pub data Shape { name: Text, ink: Ink, rule: FillRule, polygons: List<List<Point
 pub data Picture { page: Page, shapes: List<Shape> }
 pub data Refusal { name: Text, fault: Fault }
 
-type Kind = group | shape(Figure) | line | text | use | unseen | style_sheet | moving | other
+type Kind =
+  | group
+  | shape(Figure)
+  | line
+  | text
+  | use
+  | unseen
+  | style_sheet
+  | moving
+  | embedded  // It shows something that isn't SVG.
+  | wrapper   // It shows only what's in it, but by rules of its own.
+  | unknown
 
 fn kind_of(tag: Str) -> Kind {
   if Figure.from_name(tag) is some(figure) { return :shape(figure) }
@@ -32,7 +43,9 @@ fn kind_of(tag: Str) -> Kind {
     "style" => :style_sheet
     "script" | "set" | "discard" | "animate" => :moving
     "animateColor" | "animateMotion" | "animateTransform" => :moving
-    else => :other
+    "image" | "foreignObject" => :embedded
+    "svg" | "switch" | "tspan" | "textPath" => :wrapper
+    else => :unknown
   }
 }
 
@@ -44,21 +57,28 @@ type Context {
   obstacle: Refusal? = none,  // This only counts if one of them paints.
 }
 
-type Walk { elements: [Element], names: List<Text>, viewport: Viewport, shapes: List<Shape> = [] }
+type Walk {
+  elements: [Element],
+  origins: List<Origin>,
+  names: List<Text>,
+  viewport: Viewport,
+  shapes: List<Shape> = [],
+}
 
 pub fn Picture.new(document: Document) -> Picture {
   elements = document.elements
-  names = names_of(elements)
-  if elements[0].tag != "svg" or not is_svg(elements, 0) {
+  origins = origins_of(elements)
+  names = names_of(elements, origins)
+  if elements[0].tag != "svg" or origins[0] is not :svg {
     fail Refusal {
       name: names[0],
       fault: Fault("isn't an SVG page", "save the artwork as plain SVG"),
     }
   }
 
-  refuse_rules(document, names)
+  refuse_rules(document, origins, names)
   viewport = Viewport(elements[0]) catch fault { fail Refusal { name: names[0], fault } }
-  var walk = Walk { elements, names, viewport }, contexts = List<Context?>()
+  var walk = Walk { elements, origins, names, viewport }, contexts = List<Context?>()
   outermost = Context { to_page: viewport.to_page }
   for i, element in elements {
     outer: Context? = if element.parent is some(parent) { contexts[parent] } else { outermost }
@@ -68,16 +88,32 @@ pub fn Picture.new(document: Document) -> Picture {
   Picture { page: viewport.page, shapes: walk.shapes }
 }
 
-// A file that's written by hand may name no namespace at all.
-fn is_svg(elements: [Element], at: Int) -> Bool {
-  namespace = elements[at].namespace
-  namespace == svg_namespace or (namespace.is_empty() and elements[0].namespace.is_empty())
+// A stray would be one of SVG's elements, but is in no namespace though the page is in one. Some
+// viewers draw it, and others don't.
+type Origin = svg | stray | editor
+
+fn origins_of(elements: [Element]) -> List<Origin> {
+  var origins = List<Origin>()
+  for element in elements {
+    is_in_data = element.parent is some(parent)
+      and (origins[parent] is :editor or elements[parent].tag == "metadata")
+    origins.push(match element.namespace {
+      // A file that's written by hand may name no namespace at all.
+      "" if elements[0].namespace.is_empty() => :svg
+      "" if kind_of(element.tag) is not :unknown and not is_in_data => :stray
+      else => if element.namespace == svg_namespace { :svg } else { :editor }
+    })
+  }
+
+  origins
 }
 
-fn names_of(elements: [Element]) -> List<Text> {
-  var names = List<Text>(), counts = Map<(Bool, Text), Int>()
+fn names_of(elements: [Element], origins: [Origin]) -> List<Text> {
+  var names = List<Text>(), counts = Map<(Origin, Text), Int>()
   for i, element in elements {
-    edit count = counts.get_or_insert((is_svg(elements, i), element.tag), 0)
+    // Whoever looks for a stray counts SVG's elements too.
+    if origins[i] is :svg { counts.increment((:stray, element.tag)) }
+    edit count = counts.get_or_insert((origins[i], element.tag), 0)
     count += 1
     id = element.attributes.get("id") else ""
     names.push(if id.is_empty() { "{element.tag} {count}" } else { id })
@@ -87,7 +123,7 @@ fn names_of(elements: [Element]) -> List<Text> {
 }
 
 // Style sheets, scripts and animations can change any element, even from where nothing is drawn.
-fn refuse_rules(document: Document, names: [Text]) {
+fn refuse_rules(document: Document, origins: [Origin], names: [Text]) {
   style_sheet =
     Fault("is a style sheet", "remove it, and give each shape its own attributes or style")
   if document.instructions.has("xml-stylesheet") {
@@ -95,8 +131,14 @@ fn refuse_rules(document: Document, names: [Text]) {
   }
 
   for i, element in document.elements {
-    if not is_svg(document.elements, i) and element.namespace != html_namespace { continue }
     kind = kind_of(element.tag)
+    may_be_obeyed = match origins[i] {
+      :svg => true
+      :stray => kind is :style_sheet
+      :editor => element.namespace == html_namespace
+    }
+
+    if not may_be_obeyed { continue }
     relation = (element.attributes.get("rel") else "").lower_ascii()
     if kind is :style_sheet or (element.tag == "link" and relation.contains("stylesheet")) {
       fail Refusal { name: names[i], fault: style_sheet }
@@ -115,7 +157,7 @@ fn Walk.refusal(self, at: Int, fault: Fault) -> Refusal { Refusal { name: @names
 fn Walk.visit(edit self, at: Int, around: Context?) -> Context? {
   outer = try around
   kind = if at == 0 { Kind.group } else { kind_of(@elements[at].tag) }
-  if kind is :unseen or not is_svg(@elements, at) { return none }
+  if kind is :unseen | :moving or @origins[at] is :editor { return none }
   own = Declared(@elements[at])
   if own.hides_all() { return none }
   context = @enter(at, own, outer)
@@ -124,6 +166,7 @@ fn Walk.visit(edit self, at: Int, around: Context?) -> Context? {
   if kind is :text or context.in_text is not none { return @visit_text(at, context) }
   match kind {
     :group => return context
+    :wrapper if @origins[at] is :stray => return context
     :shape(figure) => if is_visible { @paint(at, figure, context) }
     :line => if is_visible { refuse_lines(context.style, takes_markers: true) }
     :use => if is_visible or @may_show_itself(at) {
@@ -152,6 +195,11 @@ fn Walk.enter(self, at: Int, own: Declared, outer: Context) -> Context {
   }
 
   if find_obstacle(element, own) is some(found) { context.obstacle = @refusal(at, found) }
+  if @origins[at] is :stray {
+    advice = "give it xmlns=\"{svg_namespace}\", or remove it"
+    context.obstacle = @refusal(at, Fault("is in no namespace", advice))
+  }
+
   context
 }
 
@@ -214,6 +262,7 @@ fn Walk.paint(edit self, at: Int, figure: Figure, context: Context) {
   style = context.style
   refuse_lines(style, takes_markers: figure is :path | :polygon | :polyline)
   if not style.has_fill() { return }
+  if @origins[at] is :stray and @has_no_size(at, figure, context.to_page) { return }
   if context.obstacle is some(refusal) { fail refusal }
   ink = style.ink()
   polygons = @trace(at, figure, context.to_page) catch TooFar(_) {
@@ -221,6 +270,10 @@ fn Walk.paint(edit self, at: Int, figure: Figure, context: Context) {
   }
 
   @shapes.push(Shape { name: @names[at], ink, rule: style.fill_rule, polygons })
+}
+
+fn Walk.has_no_size(self, at: Int, figure: Figure, to_page: Transform) -> Bool {
+  @trace(at, figure, to_page).is_empty() catch TooFar(_) { false }
 }
 
 fn Walk.trace(self, at: Int, figure: Figure, to_page: Transform) -> List<List<Point>> {

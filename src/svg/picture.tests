@@ -49,8 +49,8 @@ test "an element in no namespace is refused just if it would show as SVG" {
 test "a group in no namespace is refused for what's in it" {
   tag = each("g", "a", "svg", "switch")
   expect outcome("<{tag} xmlns=''><rect {box}/></{tag}>") == "refused rect 1"
-  expect outcome("<{tag} xmlns=''><rect xmlns='{svg_namespace}' {box}/></{tag}>")
-    == "refused {tag} 1"
+  expect outcome("<{tag} id='x' xmlns=''><rect xmlns='{svg_namespace}' {box}/></{tag}>")
+    == "refused x"
   expect outcome("<{tag} xmlns=''><rect {box} fill='none'/><rect/></{tag}>") == ""
 }
 
