@@ -827,3 +827,15 @@ test "a red shape in no namespace is refused" with scenarios {
       == CommandResult { exit_code: 2, stderr: "stencil-bridges: {message}\n" }
   })
 }
+
+test "a style that undoes a transform is refused" with scenarios {
+  sign = on_square_page([
+    `<rect id="moved" x="10" y="10" width="20" height="20" transform="translate(40)"`,
+    ` style="transform:none"/>`,
+  ])
+  message = `"moved": its style resets transform; remove that, and whatever it's meant to undo`
+  with_tool(() => {
+    expect run_command("--bridge-width 2", input: sign)
+      == CommandResult { exit_code: 2, stderr: "stencil-bridges: {message}\n" }
+  })
+}
