@@ -135,6 +135,58 @@ test "the page itself may not change the picture" {
   expect outcome("<rect/>", root) == "refused svg 1"
 }
 
+const placed_shapes: List<(Text, Text)> = [
+  ("rect x='1' y='2' width='9' height='8' rx='3' ry='2'", "x y width height rx ry"),
+  ("circle cx='3' cy='4' r='2'", "cx cy r"),
+  ("ellipse cx='3' cy='4' rx='2' ry='1'", "cx cy rx ry"),
+  ("path d='M1 1h2v2z' x='1' width='1'", "d"),
+  ("polygon points='1 1 3 1 3 3' transform='scale(2)'", "transform -webkit-transform"),
+]
+
+test "a reset is refused just if it undoes something that placed or shaped the element" {
+  (shape, used) = placed_shapes[each(0..placed_shapes.size)]
+  value = each("none", "auto", "initial", "UNSET !important")
+  for property in "x y width height rx ry cx cy r d transform -webkit-transform rotate".words() {
+    expect outcome("<{shape} id='x' style='{property}:{value}'/>")
+      == if used.words().has(property) { "refused x" } else { "x" }
+    expect outcome("<{shape} fill='none' style='{property}:{value}'/>") == ""
+  }
+
+  expect outcome("<{shape} id='x' style='all:{value}'/>") == "refused x"
+}
+
+const triangle = "polygon points='1 1 3 1 3 3'"
+
+test "a reset is refused if it changes a group, the page or the paint" {
+  expect outcome(
+    each(
+      "<g id='x' transform='scale(2)' style='transform:none'><{triangle}/></g>",
+      "<{triangle} id='x' transform='scale(2)' style='transform-origin:initial'/>",
+      "<{triangle} id='x' fill='red' style='all:initial'/>",
+      "<{triangle} id='x' fill='none' style='all:unset'/>",
+      "<{triangle} id='x' display='none' style='all:initial'/>",
+      "<{triangle} id='x' style='opacity:0;all:revert'/>",
+      "<{triangle} id='x' style='all:unset!important;fill:none!important;all:unset!important'/>",
+      "<g fill='none'><g id='x' style='all:initial'><{triangle}/></g></g>",
+      "<g visibility='hidden'><{triangle} id='x' style='all:initial'/></g>",
+    )
+  ) == "refused x"
+  expect outcome("<rect/>", "style='{each("width", "height", "all")}:initial'") == "refused svg 1"
+}
+
+test "a reset that changes nothing is accepted" {
+  expect outcome(
+    each(
+      "<g transform='scale(2)'><{triangle} id='x' style='transform:none'/></g>",
+      "<{triangle} id='x' transform='translate(0)' style='transform:none'/>",
+      "<rect id='x' x='0' {box} rx='2' ry='2' style='x:initial;rx:auto'/>",
+      "<g style='all:initial'><rect id='x' {box}/></g>",
+      "<g fill='red'><{triangle} id='x' style='all:unset'/></g>",
+    )
+  ) == "x"
+  expect outcome("<rect {box} fill='red' style='all:initial;display:none'/>") == ""
+}
+
 test "groups may nest to any depth" {
   expect outcome("{"<g>".repeat(20_000)}<rect/>{"</g>".repeat(20_000)}") == "rect 1"
 }
