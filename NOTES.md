@@ -54,6 +54,7 @@
 - Broken geometry, a clip or a mask is passed over if nothing in its element paints. A broken `style` or `transform` is passed over only under `display: none` or an `opacity` of 0. A filter or a marker can paint by itself, so it's refused even on an unpainted shape.
 - A `use` that's hidden only by `visibility` is refused if its original could turn that back on.
 - Scripts and animations are refused anywhere, as style sheets are. So, where they'd show, are `switch`, conditions such as `systemLanguage`, blend modes, a background or a transform on the page, and transforms or geometry in `style`. Other properties are ignored.
+- A reset in `style`, such as `none`, `auto`, `initial` or `unset`, is refused if it undoes a transform that moves anything, the page's size, or geometry without which the outline differs. `all` is also refused if it undoes paint that's set or inherited, even to show a hidden shape, and `transform-origin:initial` is refused beside a transform, since it means the center.
 - A painted shape has no area if its size is zero, if it lies along one line, or if rounding leaves nothing of it. A part of a larger path that has no area is ignored, even off the page.
 - A shape is refused if its numbers reach past 10,000 km on their way to the page, even if they cancel out, since it couldn't be placed exactly enough.
 - Artwork with no black shape gives an empty plan, as a job with no openings does.

@@ -79,7 +79,7 @@ Whatever paints nothing, such as a hidden layer, is skipped. Anything else that 
 
     stencil-bridges: "caption": is text; convert it to paths, or remove it
 
-That includes a shape in no namespace (`xmlns=""`) on a page that names SVG's, since only some viewers draw it.
+That includes a shape in no namespace (`xmlns=""`) on a page that names SVG's, since only some viewers draw it, and a style that changes the picture by a reset, such as `transform:none`, `d:none`, `rx:initial` or `all:initial`. A reset with nothing to undo is accepted.
 
 Curves become straight edges, and corners are rounded to hundredths of a mm, so the cut is within 0.02 mm of what you drew. The job's rules and limits then apply, in hundredths, with y up from the page's bottom left corner. Where two black shapes should join along a curve, let them overlap, or rounding may leave slivers between them, which are islands like any other. A page of 2,000 curved letters takes a few seconds.
 

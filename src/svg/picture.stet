@@ -167,7 +167,7 @@ fn Walk.visit(edit self, at: Int, around: Context?) -> Context? {
   match kind {
     :group => return context
     :wrapper if @origins[at] is :stray => return context
-    :shape(figure) => if is_visible { @paint(at, figure, context) }
+    :shape(figure) => if is_visible { @paint(at, figure, own, context) }
     :line => if is_visible { refuse_lines(context.style, takes_markers: true) }
     :use => if is_visible or @may_show_itself(at) {
       fail Fault("is a copy of another element", "unlink it, or remove it")
@@ -192,9 +192,15 @@ fn Walk.enter(self, at: Int, own: Declared, outer: Context) -> Context {
     inner = transform.parse(text)
       else fail fault.broken("transform", "a list such as translate(5 8) scale(2)")
     context.to_page = outer.to_page.after(inner)
+    if own.undoes("transform") and inner.moves_anything() {
+      context.obstacle = @refusal(at, fault.reset("transform"))
+    }
   }
 
-  if find_obstacle(element, own) is some(found) { context.obstacle = @refusal(at, found) }
+  if find_obstacle(element, own, outer.style) is some(found) {
+    context.obstacle = @refusal(at, found)
+  }
+
   if @origins[at] is :stray {
     advice = "give it xmlns=\"{svg_namespace}\", or remove it"
     context.obstacle = @refusal(at, Fault("is in no namespace", advice))
@@ -203,12 +209,17 @@ fn Walk.enter(self, at: Int, own: Declared, outer: Context) -> Context {
   context
 }
 
-fn find_obstacle(element: Element, own: Declared) -> Fault? {
+fn find_obstacle(element: Element, own: Declared, inherited: Style) -> Fault? {
   if own.effect_on(element) is some(property) {
     return Fault(
       "its {property} could change the picture",
       "remove that, and draw the result as plain shapes",
     )
+  }
+
+  if own.undoes_paint(inherited) { return fault.reset("all") }
+  for side in ["width", "height"] {
+    if element.parent is none and own.undoes(side) { return fault.reset(side) }
   }
 
   for condition in ["requiredFeatures", "requiredExtensions", "systemLanguage"] {
@@ -258,27 +269,31 @@ fn refuse_lines(style: Style, takes_markers: Bool) {
   }
 }
 
-fn Walk.paint(edit self, at: Int, figure: Figure, context: Context) {
-  style = context.style
+fn Walk.paint(edit self, at: Int, figure: Figure, own: Declared, context: Context) {
+  (element, style) = (@elements[at], context.style)
   refuse_lines(style, takes_markers: figure is :path | :polygon | :polyline)
   if not style.has_fill() { return }
-  if @origins[at] is :stray and @has_no_size(at, figure, context.to_page) { return }
+  if @origins[at] is :stray and @trace(element, figure, context.to_page).is_empty() { return }
   if context.obstacle is some(refusal) { fail refusal }
   ink = style.ink()
-  polygons = @trace(at, figure, context.to_page) catch TooFar(_) {
-    fail Fault("its numbers are too large", "keep it within 100 m of the page's bottom left corner")
+  polygons = @trace(element, figure, context.to_page)
+  undone = element.attributes.keys().filter(name => own.undoes(name))
+  if not undone.is_empty() {
+    var styled = copy element
+    styled.attributes.retain((name, _) => not undone.has(name))
+    if @trace(styled, figure, context.to_page) != polygons { fail fault.reset(undone.join(", ")) }
   }
 
   @shapes.push(Shape { name: @names[at], ink, rule: style.fill_rule, polygons })
 }
 
-fn Walk.has_no_size(self, at: Int, figure: Figure, to_page: Transform) -> Bool {
-  @trace(at, figure, to_page).is_empty() catch TooFar(_) { false }
+fn Walk.trace(self, element: Element, figure: Figure, to_page: Transform) -> List<List<Point>> {
+  var pen = Pen(to_page)
+  outline.draw(figure, element, @viewport.size, edit pen) catch TooFar(_) { fail too_far() }
+  pen.polygons()
+    .map(points => points.map(point => @viewport.page.corner_near(point) else fail too_far()))
 }
 
-fn Walk.trace(self, at: Int, figure: Figure, to_page: Transform) -> List<List<Point>> {
-  var pen = Pen(to_page)
-  outline.draw(figure, @elements[at], @viewport.size, edit pen)
-  pen.polygons()
-    .map(points => points.map(point => @viewport.page.corner_near(point) else fail TooFar {}))
+fn too_far() -> Fault {
+  Fault("its numbers are too large", "keep it within 100 m of the page's bottom left corner")
 }

@@ -167,6 +167,7 @@ test "a reset is refused if it changes a group, the page or the paint" {
       "<{triangle} id='x' display='none' style='all:initial'/>",
       "<{triangle} id='x' style='opacity:0;all:revert'/>",
       "<{triangle} id='x' style='all:unset!important;fill:none!important;all:unset!important'/>",
+      "<g fill='none'><{triangle} id='x' fill='black' style='all:unset'/></g>",
       "<g fill='none'><g id='x' style='all:initial'><{triangle}/></g></g>",
       "<g visibility='hidden'><{triangle} id='x' style='all:initial'/></g>",
     )

@@ -22,7 +22,9 @@ const effects = names("""
 
 const page_effects = names("clip background background-color background-image")
 const transform_effects = names("transform-origin transform-box")
-const no_effect = names("none normal auto transparent initial unset")
+
+// These add no effect, but may undo an attribute's.
+const resets = names("none normal auto transparent initial unset")
 
 const displays = names("""
   inline block list-item run-in compact marker table inline-table table-row-group table-row
@@ -31,10 +33,13 @@ const displays = names("""
   """)
 
 // The properties that one element sets, in lower case.
-pub type Declared { values: Map<Text, Text> }
+pub type Declared {
+  values: Map<Text, Text>,
+  is_overruled: Bool = false,  // This says that `all` undid some of `attribute_properties`.
+}
 
 pub fn Declared.new(element: Element) -> Declared {
-  var declared = Declared { values: Map() }, important = Map<Text, Text>()
+  var declared = Declared { values: Map() }, important = List<(Text, Text)>()
   for name, value in element.attributes {
     if attribute_properties.has(name) { declared.set(name, value.lower_ascii()) }
   }
@@ -44,10 +49,10 @@ pub fn Declared.new(element: Element) -> Declared {
     if declaration.is_empty() { continue }
     (name, value, is_important) = read_declaration(declaration)
       else fail fault.broken("style", "a list such as fill:black;stroke:none")
-    if is_important { important[name] = value } else { declared.set(name, value) }
+    if is_important { important.push((name, value)) } else { declared.set(name, value) }
   }
 
-  for name, value in important { declared.set(name, value) }
+  for (name, value) in important { declared.set(name, value) }
   declared
 }
 
@@ -61,6 +66,11 @@ fn read_declaration(text: Str) -> (Str, Str, Bool)? {
 }
 
 fn Declared.set(edit self, name: Str, value: Str) {
+  if name == "all" {
+    if @values.any((earlier, _) => attribute_properties.has(earlier)) { @is_overruled = true }
+    @values.clear()
+  }
+
   if name == "marker" {
     for place in marker_places { @values[place] = value.trim() }
   } else {
@@ -110,10 +120,26 @@ pub fn Declared.effect_on(self, element: Element) -> Text? {
     applies = moves_transform
       or effects.has(name.trim_prefix("-webkit-"))
       or (page_effects.has(name) and element.parent is none)
-    if applies and not no_effect.has(value) { return name }
+
+    // SVG's usual origin is 0 0, but CSS's initial one is the center.
+    is_centered = name == "transform-origin" and value is "initial" | "unset"
+    if applies and (is_centered or not resets.has(value)) { return name }
   }
 
   none
+}
+
+// Whether the style undoes the transform or geometry attribute of this name.
+pub fn Declared.undoes(self, attribute: Str) -> Bool {
+  if not effects.has(attribute) { return false }
+  @values.any((name, value) => {
+    resets.has(value) and (name == "all" or name.trim_prefix("-webkit-") == attribute)
+  })
+}
+
+// Whether `all` undoes any paint that the element sets or would inherit.
+pub fn Declared.undoes_paint(self, inherited: Style) -> Bool {
+  @is_overruled or (@get("all") == "initial" and inherited != Style())
 }
 
 pub type Ink = black | red
@@ -133,13 +159,15 @@ pub type Style {
 pub fn Style.new() -> Style { Style {} }
 
 pub fn Style.changed_by(self, own: Declared) -> Style {
+  // Paint that's undone is taken to show, so that the element is refused and not skipped.
+  base = if own.undoes_paint(self) { Style() } else { self }
   var style = Style {
-    ..self,
-    is_visible: own.is_visible() else @is_visible,
-    fill: own.get("fill") else @fill,
-    is_fill_clear: own.is_clear("fill-opacity") else @is_fill_clear,
-    stroke: own.get("stroke") else @stroke,
-    is_stroke_clear: own.is_clear("stroke-opacity") else @is_stroke_clear,
+    ..base,
+    is_visible: own.is_visible() else base.is_visible,
+    fill: own.get("fill") else base.fill,
+    is_fill_clear: own.is_clear("fill-opacity") else base.is_fill_clear,
+    stroke: own.get("stroke") else base.stroke,
+    is_stroke_clear: own.is_clear("stroke-opacity") else base.is_stroke_clear,
   }
 
   if own.get("fill-rule") is some(rule) {

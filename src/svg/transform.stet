@@ -55,6 +55,8 @@ pub fn Transform.after(self, inner: Transform) -> Transform {
   Transform { matrix: @matrix.after(inner.matrix), unsigned: @unsigned.after(inner.unsigned) }
 }
 
+pub fn Transform.moves_anything(self) -> Bool { @matrix != scale(1.0, 1.0).matrix }
+
 // What becomes of the step between two points.
 pub fn Transform.stretch(self, step: Vector) -> Vector { @matrix.stretch(step) }
 
