@@ -839,3 +839,65 @@ test "a style that undoes a transform is refused" with scenarios {
       == CommandResult { exit_code: 2, stderr: "stencil-bridges: {message}\n" }
   })
 }
+
+test "a tilted P whose stem and bowl just meet has an island" with scenarios {
+  sign = on_square_page([
+    `<g transform="rotate(15 50 50)"><rect x="30" y="10" width="10" height="80"/>`,
+    `<path d="M40 20H70V60H40V50H60V30H40Z"/></g>`,
+  ])
+  with_tool(() => {
+    answer = run_command("--bridge-width 2 --max-bridge-length 8", input: sign)
+    expect answer.exit_code == 1 and answer.stderr.contains("UNSUPPORTED")
+  })
+}
+
+test "a bridge doesn't stop at a seam" with scenarios {
+  sign = on_square_page([
+    `<g transform="rotate(15 50 50)">`,
+    `<path fill-rule="evenodd" d="M30 20H70V80H30Z M34 30H60V70H34Z"/>`,
+    `<rect x="15" y="25" width="15" height="50"/></g>`,
+  ])
+  with_tool(() => {
+    answer = run_command("--bridge-width 4 --max-bridge-length 8", input: sign)
+    expect answer.exit_code == 1 and answer.stderr.contains("UNSUPPORTED")
+  })
+}
+
+test "a dot that touches all four sides of a diamond leaves four islands" with scenarios {
+  diamond = `<path fill-rule="evenodd" d="M7 55L55 19L103 55L55 91Z M15 55L55 25L95 55L55 85Z"/>`
+  dot = `<circle cx="55" cy="55" r="24"/>`
+  detail = `<rect width="45" height="110" fill="red"/>`
+  with_tool(() => {
+    held = run_command("--bridge-width 2", input: on_square_page([diamond, dot]))
+    expect held.exit_code == 0 and held.stdout.count(": supported\n") == 4
+
+    loose = run_command("--bridge-width 2", input: on_square_page([diamond, dot, detail]))
+    expect loose.exit_code == 1 and loose.stderr.contains("UNSUPPORTED")
+  })
+}
+
+test "a neck that's drawn 0.05 mm thick holds" with scenarios {
+  sign = on_square_page([
+    `<rect x="30" y="10" width="10" height="80"/>`,
+    `<path d="M40.05 20H70V60H40V50H60V30H40.05Z"/>`,
+  ])
+  expected = """
+    Cutting outlines
+      (30, 20) (40, 20) (40, 50) (70, 50) (70, 90) (40.05, 90) (40.05, 80) (60, 80) (60, 60) (40, 60) (40, 100) (30, 100)
+
+    Islands
+      none
+
+    Bridges
+      none
+
+    Open area
+      before: 1599.5
+      after: 1599.5
+      lost: 0
+
+    """
+  with_tool(() => {
+    expect run_command("--bridge-width 2", input: sign) == CommandResult { stdout: expected }
+  })
+}
