@@ -42,7 +42,7 @@ pub fn parse(source: [u8], settings: Settings) -> Job {
         black.push(fill_opening(shape, black.size, sheet))
         opening_names.push(shape.name)
       }
-      :red => red.push(fill(shape, red.size))
+      :red => red.push(fill(shape, red.size, sheet))
     }
   }
 
@@ -95,11 +95,15 @@ fn read_picture(source: [u8]) -> Picture {
   Picture(document) catch e { fail refusal(e.name, e.fault.text) }
 }
 
-fn fill(shape: Shape, number: Int) -> Region {
+fn fill(shape: Shape, number: Int, sheet: Page) -> Region {
   // No letter or detail is dropped without a word.
   claim if succeeds { not result.is_empty() }
 
-  filled = Region.of_polygons(shape.polygons, shape.rule, number)
+  polygons = shape.outlines.map(outline => {
+    outline.map(each => sheet.corner_near(each.to) else panic("a shape's corners are in range"))
+  })
+
+  filled = Region.of_polygons(polygons, shape.rule, number)
   if filled.is_empty() {
     fail refusal(shape.name, "encloses no area; give it some, or remove it")
   }
@@ -110,7 +114,7 @@ fn fill(shape: Shape, number: Int) -> Region {
 // The plan takes all that's around the openings for one frame, which it isn't if they cut the
 // sheet's edge.
 fn fill_opening(shape: Shape, number: Int, sheet: Page) -> Region {
-  filled = fill(shape, number)
+  filled = fill(shape, number, sheet)
   if not filled.rings.all(ring => ring.all(edge => sheet.surrounds(edge.from))) {
     fail refusal(shape.name, "touches or crosses the page's edge; move it in, or enlarge the page")
   }

@@ -11,7 +11,7 @@ fn polygons_of(markup: Str) -> List<List<Vector>> {
     vec2(10.0, 70.0),
     edit pen,
   )
-  pen.polygons().map(corners => corners.map(corner => corner * 1e-4))
+  pen.outlines().map(stretches => stretches.map(drawn => drawn.to * 1e-4))
 }
 
 // The shape's left, top, right and bottom, and its area.

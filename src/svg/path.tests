@@ -3,7 +3,7 @@ import ./transform
 fn drawn(data: Str) -> List<List<(Int, Int)>> {
   var pen = Pen(transform.scale(100.0, 100.0))
   draw(data, edit pen)
-  pen.polygons().map(corners => corners.map(at => (nearest(at.x), nearest(at.y))))
+  pen.outlines().map(stretches => stretches.map(part => (nearest(part.to.x), nearest(part.to.y))))
 }
 
 fn nearest(value: F64) -> Int { value.round().to_int() else panic("it's small") }

@@ -1,16 +1,10 @@
-// Draws lines and curves as polygons. It's given a shape's own coordinates, and works out how many
-// edges a curve needs on the page, in hundredths of a mm, so that any scale is as accurate.
+// Draws lines and curves as outlines. It's given a shape's own coordinates, and works out how many
+// stretches a curve needs on the page, in hundredths of a mm, so that any scale is as accurate.
 import math { pi, tau }
 import vectors { vec2 }
 import ../geometry
+import ./stretch { Outline, Stretch, is_straight, tolerance }
 import ./transform { Transform, Vector }
-
-// How far an edge may stray from its curve. Rounding a corner adds up to 0.71, and printing 0.08,
-// which keeps the cut within 2 hundredths of the artwork.
-const tolerance = 1.0
-
-// Points that are this near a line are taken to be on it.
-const noise = 0.001
 
 // A curve that gets this far is out of range on any page, so there's no use in following it.
 const max_reach = 3.0 * F64(geometry.max_coordinate)
@@ -21,33 +15,32 @@ pub type Pen {
   to_page: Transform,
   pub readonly here: Vector = vec2(0.0, 0.0),
   start: Vector = vec2(0.0, 0.0),  // This is where the last move went.
-  drawn: List<List<Vector>> = [],  // Each move starts one.
+  drawn: List<Outline> = [],       // Each move starts one.
 }
 
 // It has to be moved before it draws.
 pub fn Pen.new(to_page: Transform) -> Pen { Pen { to_page } }
 
 // This leaves out stray points and lines, to which rounding might give some area.
-pub fn Pen.polygons(self) -> List<List<Vector>> {
-  @drawn.filter(corners => not is_straight(corners))
-}
-
-fn is_straight(points: [Vector]) -> Bool {
-  steps = points.map(point => point - points[0])
-  longest = steps.max_by(step => step.length_squared()) else return true
-  allowed = noise * longest.length()
-  steps.all(step => step.cross(longest).abs() <= allowed)
+pub fn Pen.outlines(self) -> List<Outline> {
+  @drawn.filter(outline => not is_straight(outline.flat_map(each => each.points())))
 }
 
 pub fn Pen.move_to(edit self, point: Vector) {
-  @drawn.push([])
+  corner = @place(point)
+  @drawn.push([Stretch { from: corner, to: corner }])
   @start = point
-  @line_to(point)
+  @here = point
 }
 
-pub fn Pen.line_to(edit self, point: Vector) {
+pub fn Pen.line_to(edit self, point: Vector) { @stretch_to(point, none) }
+
+// An outline's first stretch is the line that closes it.
+fn Pen.stretch_to(edit self, point: Vector, thirds: (Vector, Vector)?) {
   corner = @place(point)
-  @drawn[@drawn.size - 1].push(corner)
+  edit outline = @drawn[@drawn.size - 1]
+  from = replace(edit outline[0].from, corner)
+  outline.push(Stretch { from, to: corner, thirds })
   @here = point
 }
 
@@ -63,8 +56,11 @@ fn Pen.follow(edit self, turns: [F64], bend: fn(F64) -> F64, curve: fn(F64) -> V
   for to in turns.filter(t => 0.0 < t < 1.0).sorted_by(t => t) + [1.0] {
     needed = (to - from) * (max(bend(from), bend(to)) / (8.0 * tolerance)).sqrt()
     steps = max(1, needed.ceil().to_int() else fail TooFar {})
+    third = (to - from) / F64(steps) / 3.0
     for step in 1..=steps {
-      @line_to(curve(to - (to - from) * F64(steps - step) / F64(steps)))
+      t = to - (to - from) * F64(steps - step) / F64(steps)
+      thirds = (@place(curve(t - 2.0 * third)), @place(curve(t - third)))
+      @stretch_to(curve(t), if needed > 0.0 { thirds } else { none })
       if @place(@here).length() > max_reach { fail TooFar {} }
     }
 

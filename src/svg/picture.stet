@@ -1,10 +1,10 @@
 // Finds the black and red shapes in an SVG document, and refuses anything else that would show.
-import ../geometry { Point }
 import ../page { Page }
 import ../region { FillRule }
 import ./fault { Fault }
 import ./outline { Figure }
 import ./pen { Pen, TooFar }
+import ./stretch { Outline }
 import ./style { Declared, Ink, Style }
 import ./transform { Transform }
 import ./viewport { Viewport }
@@ -13,7 +13,8 @@ import ./xml { Document, Element }
 const svg_namespace = "http://www.w3.org/2000/svg"
 const html_namespace = "http://www.w3.org/1999/xhtml"
 
-pub data Shape { name: Text, ink: Ink, rule: FillRule, polygons: List<List<Point>> }
+// All its corners are in range of the page.
+pub data Shape { name: Text, ink: Ink, rule: FillRule, outlines: List<Outline> }
 pub data Picture { page: Page, shapes: List<Shape> }
 pub data Refusal { name: Text, fault: Fault }
 
@@ -276,22 +277,26 @@ fn Walk.paint(edit self, at: Int, figure: Figure, own: Declared, context: Contex
   if @origins[at] is :stray and @trace(element, figure, context.to_page).is_empty() { return }
   if context.obstacle is some(refusal) { fail refusal }
   ink = style.ink()
-  polygons = @trace(element, figure, context.to_page)
+  outlines = @trace(element, figure, context.to_page)
   undone = element.attributes.keys().filter(name => own.undoes(name))
   if not undone.is_empty() {
     var styled = copy element
     styled.attributes.retain((name, _) => not undone.has(name))
-    if @trace(styled, figure, context.to_page) != polygons { fail fault.reset(undone.join(", ")) }
+    if @trace(styled, figure, context.to_page) != outlines { fail fault.reset(undone.join(", ")) }
   }
 
-  @shapes.push(Shape { name: @names[at], ink, rule: style.fill_rule, polygons })
+  @shapes.push(Shape { name: @names[at], ink, rule: style.fill_rule, outlines })
 }
 
-fn Walk.trace(self, element: Element, figure: Figure, to_page: Transform) -> List<List<Point>> {
+fn Walk.trace(self, element: Element, figure: Figure, to_page: Transform) -> List<Outline> {
   var pen = Pen(to_page)
   outline.draw(figure, element, @viewport.size, edit pen) catch TooFar(_) { fail too_far() }
-  pen.polygons()
-    .map(points => points.map(point => @viewport.page.corner_near(point) else fail too_far()))
+  outlines = pen.outlines()
+  if outlines.any(drawn => drawn.any(each => @viewport.page.corner_near(each.to) is none)) {
+    fail too_far()
+  }
+
+  outlines
 }
 
 fn too_far() -> Fault {
