@@ -2,9 +2,11 @@
 import printf
 import ./geometry { Length }
 import ./job { BridgeDirection, InvalidJob, Job }
+import ./linework { Linework }
 import ./nesting { Layers, Nested }
 import ./page { Page, units_per_mm }
 import ./region { Region }
+import ./specks
 import ./svg/encoding
 import ./svg/picture { Picture, Shape }
 import ./svg/xml
@@ -35,6 +37,8 @@ pub fn parse(source: [u8], settings: Settings) -> Job {
   large_island_area = read_area(settings.large_island_area) else job.usual_large_area(bridge_width)
 
   Picture { page: sheet, shapes } = read_picture(source)
+  outlines = shapes.filter(shape => shape.ink is :black).flat_map(shape => shape.outlines)
+  drawn = Linework(outlines)
   var black = List<Region>(), red = List<Region>(), opening_names = List<Text>()
   for shape in shapes {
     match shape.ink {
@@ -53,7 +57,7 @@ pub fn parse(source: [u8], settings: Settings) -> Job {
     max_bridge_length,
     large_island_area,
     bridge_direction: settings.bridge_direction else :any,
-    open: openings.union(),
+    open: specks.cut_away(openings.union(), drawn, sheet),
     protected: Region.union(red),
     opening_names,
     page: sheet,

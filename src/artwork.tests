@@ -1,4 +1,5 @@
 import ./fraction { Fraction }
+import ./stencil { Stencil }
 
 fn on_page(content: Str) -> Text {
   "<svg width='40mm' height='40mm' viewBox='0 0 40 40'>{content}</svg>"
@@ -69,4 +70,31 @@ test "any other mistake comes before an opening inside another" {
 test "broken XML is refused with its place, and a name can't add a line" {
   expect answer("\n<g>").starts_with("the XML is broken at line 2, column 9: expected </g>;")
   expect answer("<rect id='a&#10;b'/>").starts_with(`"a�b"`)
+}
+
+fn open_when_turned(degrees: Int, content: Str) -> Region {
+  turned = "<g fill-rule='evenodd' transform='rotate({degrees} 20 20)'>{content}</g>"
+  parse(on_page(turned), Settings { bridge_width: "2" }).open
+}
+
+fn island_count(degrees: Int, content: Str) -> Int {
+  Stencil(open_when_turned(degrees, content)).islands.size
+}
+
+fn round(radius: F64) -> Text {
+  "M{21.0 - radius} 22a{radius} {radius} 0 0 1 {2.0 * radius} 0 {radius} {radius} 0 0 1 {-2.0 * radius} 0z"
+}
+
+test "an island that's drawn 0.04 mm thick stays, and a thinner one is cut away" {
+  (thickness, islands) = each((0.04, 1), (0.035, 0), (0.01, 0))
+  hole = each(
+    "M21 22h{thickness}v{thickness}h-{thickness}z",
+    "M12 22h16v{thickness}h-16z",
+    "M12 22h{2.0 * thickness}v{1.5 * thickness}z",
+    round(thickness / 2.0),
+    round(3.0) + round(3.0 + thickness),
+  )
+  for degrees in 0..90 by 3 {
+    expect island_count(degrees, "<path d='M10 10h20v20h-20z {hole}'/>") == islands
+  }
 }

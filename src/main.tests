@@ -557,19 +557,15 @@ test "an area in mm² is approximate if it has more than three decimals" with sc
   })
 }
 
-test "a speck that's pinched off where curves graze is an island like any other" with scenarios {
+test "a speck that's pinched off where curves graze is cut away" with scenarios {
   sign = """
     <svg width='20mm' height='20mm' viewBox='0 0 20 20'>
     <path d='M10 10Q11 13 12 10Z'/><path d='M10 10Q11.02 13 12 10V15H10Z'/></svg>
     """
-  warnings = """
-    stencil-bridges: island 1 in path 2 at (11.01, 8.5), area about 0.001: UNSUPPORTED
-    stencil-bridges: island 2 in path 1 at (11.29, 8.62), area about 0.007: UNSUPPORTED
-
-    """
   with_tool(() => {
     answer = run_command("--bridge-width 1", input: sign)
-    expect answer.exit_code == 1 and answer.stderr == warnings
+    expect answer.exit_code == 0 and answer.stderr == ""
+    expect answer.stdout.contains("Islands\n  none\n")
   })
 }
 

@@ -52,6 +52,16 @@ pub fn Region.without(self, other: Region) -> Region {
   if other.is_empty() { self } else { overlay(@edges(), other.edges()) }
 }
 
+// Fills parts of what's outside, given the numbers of all the rings that border them.
+pub fn Region.fill_in(edit self, borders: Set<Int>) {
+  var kept = List<Ring>()
+  for i, ring in take replace(edit @rings, []) {
+    if not borders.has(i) { kept.push(ring) }
+  }
+
+  @rings = kept
+}
+
 pub fn Region.is_empty(self) -> Bool { @rings.is_empty() }
 
 pub fn Region.edges(self) -> List<Edge> { @rings.flat_map(ring => ring) }

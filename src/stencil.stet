@@ -57,7 +57,7 @@ fn corners(ring: [Edge]) -> List<Vertex> { ring.map(edge => edge.from) }
 
 // The sweep first meets each ring from outside it. If that side is open, the ring surrounds a new
 // island. Otherwise it's cut into the same piece as the nearest ring to its left.
-fn find_ring_pieces(open: Region) -> List<Size> {
+pub fn find_ring_pieces(open: Region) -> List<Size> {
   edges = open.edges()
   var edge_rings = List<Int>()
   for i, ring in open.rings { edge_rings.grow_by(ring.size, i) }

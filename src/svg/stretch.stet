@@ -1,0 +1,62 @@
+// A short part of an outline as it's drawn, on the page, in hundredths of a mm.
+import ./transform { Vector }
+
+// How far a stretch may stray from the straight line between its ends. Rounding a corner adds up to
+// 0.71, and printing 0.08, which keeps the cut within 2 hundredths of the artwork.
+pub const tolerance = 1.0
+
+// Points that are this near a line are taken to be on it.
+const noise = 0.001
+
+// A curved one also has the points that are one and two thirds of the way along it.
+pub data Stretch { from: Vector, to: Vector, thirds: (Vector, Vector)? = none }
+
+// Each stretch starts where the one before it ends, and the first where the last does.
+pub type Outline = List<Stretch>
+
+pub fn Stretch.points(self) -> List<Vector> {
+  if @thirds is some((first, second)) { [@from, first, second, @to] } else { [@from, @to] }
+}
+
+// This follows the cubic through its points, from t = 0 to t = 1, which is within 0.02 of any arc.
+pub fn Stretch.at(self, t: F64) -> Vector {
+  (first, second) = @thirds else return @from.mix(@to, t)
+  bulge = (first - @from.mix(@to, 1.0 / 3.0)).mix(second - @from.mix(@to, 2.0 / 3.0), 3.0 * t - 1.0)
+  @from.mix(@to, t) + bulge * (4.5 * t * (1.0 - t))
+}
+
+// Over this many equal steps, a curved stretch is within 0.02 of straight lines.
+const fine_steps = 8
+
+pub fn Stretch.chords(self) -> List<Stretch> {
+  if @thirds is none { return [self] }
+  List.filled_by(fine_steps, i => Stretch {
+    from: @at(F64(i) / F64(fine_steps)),
+    to: @at(F64(i + 1) / F64(fine_steps)),
+  })
+}
+
+// The spot on a run of chords that's nearest to a point. `t` goes from 0 to 1 along the whole run.
+pub data Foot { chord: Int, t: F64, distance: F64 }
+
+pub fn foot_on(chords: [Stretch], point: Vector) -> Foot {
+  var best = Foot { chord: 0, t: 0.0, distance: F64.infinity() }
+  for i, chord in chords {
+    (step, offset) = (chord.to - chord.from, point - chord.from)
+    reach = step.length_squared()
+    share = if reach == 0.0 { 0.0 } else { (offset.dot(step) / reach).clamp(0.0, 1.0) }
+    distance = (offset - step * share).length()
+    if distance < best.distance {
+      best = Foot { chord: i, t: (F64(i) + share) / F64(chords.size), distance }
+    }
+  }
+
+  best
+}
+
+pub fn is_straight(points: [Vector]) -> Bool {
+  steps = points.map(point => point - points[0])
+  longest = steps.max_by(step => step.length_squared()) else return true
+  allowed = noise * longest.length()
+  steps.all(step => step.cross(longest).abs() <= allowed)
+}
