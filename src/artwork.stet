@@ -6,6 +6,7 @@ import ./linework { Linework }
 import ./nesting { Layers, Nested }
 import ./page { Page, units_per_mm }
 import ./region { Region }
+import ./rounding { Side }
 import ./specks
 import ./svg/encoding
 import ./svg/picture { Picture, Shape }
@@ -46,7 +47,7 @@ pub fn parse(source: [u8], settings: Settings) -> Job {
         black.push(fill_opening(shape, black.size, sheet))
         opening_names.push(shape.name)
       }
-      :red => red.push(fill(shape, red.size, sheet))
+      :red => red.push(fill_plainly(shape, red.size, sheet))
     }
   }
 
@@ -99,26 +100,33 @@ fn read_picture(source: [u8]) -> Picture {
   Picture(document) catch e { fail refusal(e.name, e.fault.text) }
 }
 
-fn fill(shape: Shape, number: Int, sheet: Page) -> Region {
+// This rounds each corner and does no more, which is all that a detail needs.
+fn fill_plainly(shape: Shape, number: Int, sheet: Page) -> Region {
   // No letter or detail is dropped without a word.
   claim if succeeds { not result.is_empty() }
 
-  polygons = shape.outlines.map(outline => {
-    outline.map(each => sheet.corner_near(each.to) else panic("a shape's corners are in range"))
-  })
-
+  polygons = shape.outlines.map(outline => outline.map(each => rounding.corner(each.to, sheet)))
   filled = Region.of_polygons(polygons, shape.rule, number)
-  if filled.is_empty() {
-    fail refusal(shape.name, "encloses no area; give it some, or remove it")
-  }
-
+  if filled.is_empty() { fail no_area(shape) }
   filled
+}
+
+fn no_area(shape: Shape) -> InvalidJob {
+  refusal(shape.name, "encloses no area; give it some, or remove it")
 }
 
 // The plan takes all that's around the openings for one frame, which it isn't if they cut the
 // sheet's edge.
 fn fill_opening(shape: Shape, number: Int, sheet: Page) -> Region {
-  filled = fill(shape, number, sheet)
+  claim if succeeds { not result.is_empty() }
+
+  sides = shape.outlines.flat_map(outline => outline.map(drawn => Side(drawn, sheet)))
+  (body, slivers) = rounding.fill(sides, shape.rule, number, sheet)
+
+  // A shape that's no more than a hairline has no area, unless plain rounding leaves some.
+  if body.is_empty() { _ = fill_plainly(shape, number, sheet) }
+  filled = if slivers.is_empty() { body } else { Region.union([body] + slivers) }
+  if filled.is_empty() { fail no_area(shape) }
   if not filled.rings.all(ring => ring.all(edge => sheet.surrounds(edge.from))) {
     fail refusal(shape.name, "touches or crosses the page's edge; move it in, or enlarge the page")
   }

@@ -98,3 +98,13 @@ test "an island that's drawn 0.04 mm thick stays, and a thinner one is cut away"
     expect island_count(degrees, "<path d='M10 10h20v20h-20z {hole}'/>") == islands
   }
 }
+
+test "a black wall holds an island in however thin it's drawn, unless it has no thickness" {
+  (x, islands) = each((10.0, 0), (10.0001, 1), (10.004, 1))
+  expect island_count(each(0, 90), "<path d='M10 10h20v20h-20z M{x} 15H20v5H{x}z'/>") == islands
+}
+
+test "a curve that's drawn there and back cuts nothing" {
+  plain = "M10 10h5v5h-5z"
+  expect open_when_turned(each(0, 15), "<path d='{plain} M20 20q5 1 5 6 0-5-5-6'/>").rings.size == 1
+}

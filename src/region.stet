@@ -15,6 +15,13 @@ pub type Region { pub readonly rings: List<Ring> }
 // A point is filled if the edges wind around it at all, or only if they do an odd number of times.
 pub type FillRule = nonzero | evenodd
 
+pub fn FillRule.fills(self, winding: Int) -> Bool {
+  match self {
+    :nonzero => winding != 0
+    :evenodd => winding % 2 != 0
+  }
+}
+
 // Everything that the polygon winds around, in either direction.
 pub fn Region.of_polygon(corners: [Point], shape: Int? = none) -> Region {
   Region.enclosed_by(polygon_edges(corners, shape))
@@ -39,9 +46,23 @@ fn polygon_edges(corners: [Point], shape: Int?) -> List<Edge> {
 pub fn Region.enclosed_by(edges: [Edge]) -> Region { overlay(edges, []) }
 
 // The same, for edges that have been arranged already.
-pub fn Region.of_arranged(edges: [Edge], arrangement: Arrangement) -> Region {
-  borders = find_borders(arrangement, edges, edges.size, :nonzero)
+pub fn Region.of_arranged(
+  edges: [Edge],
+  arrangement: Arrangement,
+  rule: FillRule = :nonzero,
+) -> Region {
+  borders = find_borders(arrangement, edges, edges.size, rule)
   Region { rings: trace_rings(arrangement.vertices, borders) }
+}
+
+// For each segment that has nothing filled on either side, the numbers of the edges along it.
+pub fn canceled_edges(edges: [Edge], arrangement: Arrangement, rule: FillRule) -> List<List<Int>> {
+  var canceled = List<List<Int>>()
+  for i, sides in find_sides(arrangement, edges, edges.size, rule) {
+    if not sides.left and not sides.right { canceled.push(arrangement.segments[i].sources) }
+  }
+
+  canceled
 }
 
 pub fn Region.union(regions: [Region]) -> Region {
@@ -116,12 +137,7 @@ fn overlay(kept: [Edge], removed: [Edge], rule: FillRule = :nonzero) -> Region {
 // How many times the kept and the removed edges wind around a point.
 type Winding { kept: Int = 0, removed: Int = 0 }
 
-fn Winding.is_inside(self, rule: FillRule) -> Bool {
-  @removed == 0 and match rule {
-    :nonzero => @kept != 0
-    :evenodd => @kept % 2 != 0
-  }
-}
+fn Winding.is_inside(self, rule: FillRule) -> Bool { @removed == 0 and rule.fills(@kept) }
 
 // Whether the region is on each side of a segment.
 type Sides { left: Bool, right: Bool }

@@ -54,6 +54,16 @@ pub fn foot_on(chords: [Stretch], point: Vector) -> Foot {
   best
 }
 
+// Whether both are on one straight line, or are the same curve in either direction.
+pub fn Stretch.runs_along(self, other: Stretch) -> Bool {
+  (own, others) = (@points(), other.points())
+  is_straight(own + others) or are_same(own, others) or are_same(own, others.reversed())
+}
+
+fn are_same(a: [Vector], b: [Vector]) -> Bool {
+  a.size == b.size and every i in 0..a.size { (a[i] - b[i]).length() <= noise }
+}
+
 pub fn is_straight(points: [Vector]) -> Bool {
   steps = points.map(point => point - points[0])
   longest = steps.max_by(step => step.length_squared()) else return true
