@@ -16,6 +16,8 @@
 10. No bridge reaches over 0.02 mm into a red shape as it's drawn.
 11. No bridge runs against the chosen direction merely to be shorter or better spaced.
 12. With the direction `any`, or none given, neither direction is favored over length, spacing or room.
+13. Material that black surrounds in the drawing is bridged or named, at any angle or scale, unless it's under 0.04 mm thick. Nothing hangs by, and no bridge ends on, a hairline that wasn't drawn.
+14. Material that's drawn 0.04 mm thick or more is never cut through.
 
 ## Other rules
 - The frame is all the material around the openings, without end.
@@ -43,6 +45,7 @@
 ## Other rules for artwork
 - A unit in the rules above is a hundredth of a mm. Corners are rounded from the page's top left, with halves going right and down, and then y is turned up.
 - A curve has a corner wherever it reaches furthest along x or y, so one that only grazes the page's edge is refused.
+- Black outlines are joined wherever they're drawn within 0.005 mm of one another, by a corner that they share. A shape that comes that near the border of the one around it touches it, so it isn't refused for lying inside.
 - An island is cut away if it's nowhere drawn over about 0.036 mm thick, going by the largest circle that fits in it. Thin material that's part of a thicker piece stays, as a sharp corner does.
 - Where rounding would leave nothing of a thin part of a black shape, a sliver up to 0.01 mm wide is cut. Sides enclose nothing if they're on one line or are the same curve, to 0.00001 mm.
 - A fill in `rgb()` has just the numbers that README.md lists, with commas between them, so `rgb(0,0%,0)`, `rgb(0.0,0,0)` and `rgb(0 0 0)` are refused. Tabs and line breaks count as spaces.

@@ -2,6 +2,7 @@
 import printf
 import ./geometry { Length }
 import ./job { BridgeDirection, InvalidJob, Job }
+import ./joins
 import ./linework { Linework }
 import ./nesting { Layers, Nested }
 import ./page { Page, units_per_mm }
@@ -38,13 +39,14 @@ pub fn parse(source: [u8], settings: Settings) -> Job {
   large_island_area = read_area(settings.large_island_area) else job.usual_large_area(bridge_width)
 
   Picture { page: sheet, shapes } = read_picture(source)
-  outlines = shapes.filter(shape => shape.ink is :black).flat_map(shape => shape.outlines)
-  drawn = Linework(outlines)
+  drawn = Linework(shapes)
+  pins = joins.find(drawn)
   var black = List<Region>(), red = List<Region>(), opening_names = List<Text>()
   for shape in shapes {
     match shape.ink {
       :black => {
-        black.push(fill_opening(shape, black.size, sheet))
+        sides = rounding.sides_of(black.size, drawn, pins, sheet)
+        black.push(fill_opening(shape, sides, black.size, sheet))
         opening_names.push(shape.name)
       }
       :red => red.push(fill_plainly(shape, red.size, sheet))
@@ -117,10 +119,9 @@ fn no_area(shape: Shape) -> InvalidJob {
 
 // The plan takes all that's around the openings for one frame, which it isn't if they cut the
 // sheet's edge.
-fn fill_opening(shape: Shape, number: Int, sheet: Page) -> Region {
+fn fill_opening(shape: Shape, sides: [Side], number: Int, sheet: Page) -> Region {
   claim if succeeds { not result.is_empty() }
 
-  sides = shape.outlines.flat_map(outline => outline.map(drawn => Side(drawn, sheet)))
   (body, slivers) = rounding.fill(sides, shape.rule, number, sheet)
 
   // A shape that's no more than a hairline has no area, unless plain rounding leaves some.

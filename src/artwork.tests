@@ -108,3 +108,22 @@ test "a curve that's drawn there and back cuts nothing" {
   plain = "M10 10h5v5h-5z"
   expect open_when_turned(each(0, 15), "<path d='{plain} M20 20q5 1 5 6 0-5-5-6'/>").rings.size == 1
 }
+
+test "a shape that touches the one around it isn't inside it, however it's turned" {
+  inner = each("<circle cx='23' cy='24' r='4'/>", "<path d='M20 20h5.4v7.2z'/>")
+  for degrees in 0..90 {
+    expect island_count(degrees, "<circle cx='20' cy='20' r='9'/>{inner}") == 0
+  }
+}
+
+test "an outline that's repeated is joined in every shape that has it" {
+  (stem, bowl) = ("<path d='M10 10h3v20h-3z'/>", "<path d='M13 12h9v9h-9v-2h7v-5h-7z'/>")
+  for degrees in 0..90 {
+    expect island_count(degrees, "{stem}{bowl}{stem}{bowl}") == 1
+  }
+}
+
+test "edges that plainly cross get no new corner" {
+  open = open_when_turned(0, "<path d='M10 10h3v1z'/><path d='M11 5h1v15h-1z'/>")
+  expect open.edges().any(edge => edge.from.w == 3) and open.area() == Fraction(160_000)
+}

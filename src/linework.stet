@@ -2,10 +2,12 @@
 import vectors { Vec3 }
 import extra/space
 import extra/space/bvh
+import ./svg/picture { Shape }
 import ./svg/stretch { Outline, Stretch }
 
 pub type Linework {
-  pub readonly outlines: [Outline],
+  pub readonly outlines: List<Outline>,
+  pub readonly shapes: List<List<Int>>,  // These are the numbers of each shape's outlines.
   places: List<Place>,
   tree: bvh.Tree,  // It has a box for each place.
 }
@@ -13,11 +15,27 @@ pub type Linework {
 // An outline, and the position of a stretch in it.
 pub type Place = (Int, Int)
 
-pub fn Linework.new(outlines: [Outline]) -> Linework {
+// An outline that's repeated is kept once, or each copy would be tried against all the others.
+pub fn Linework.new(painted: [Shape]) -> Linework {
+  var outlines = List<Outline>()
+  var shapes = List<List<Int>>()
+  var by_start = Map<(u64, u64), List<Int>>()
+  for shape in painted {
+    if shape.ink is not :black { continue }
+    shapes.push(shape.outlines.map(outline => {
+      start = outline[0].to
+      edit alike = by_start.get_or_insert((start.x.bits(), start.y.bits()), [])
+      if alike.first_where(i => outlines[i] == outline) is some(same) { return same }
+      alike.push(outlines.size)
+      outlines.push(outline)
+      outlines.size - 1
+    }))
+  }
+
   var places = List<Place>()
   for i, outline in outlines { places.append(List.filled_by(outline.size, at => (i, at))) }
   tree = bvh.new(places.map(((i, at)) => box_around(outlines[i][at])))
-  Linework { outlines, places, tree }
+  Linework { outlines, shapes, places, tree }
 }
 
 pub fn Linework.at(self, place: Place) -> Stretch { @outlines[place.0][place.1] }

@@ -1,6 +1,8 @@
 // Fills a shape of artwork with whole-number corners, without rounding any of it away.
 import vectors { vec2 }
 import ./geometry { Edge, Point, Vertex }
+import ./joins { Pin, Pins }
+import ./linework { Linework }
 import ./page { Page }
 import ./region { FillRule, Region }
 import ./svg/stretch { Stretch }
@@ -10,13 +12,40 @@ import ./sweep
 // A side of a polygon. It stands for some or all of a stretch, and `middle` is halfway along that.
 pub data Side { from: Point, to: Point, drawn: Stretch, middle: Vector }
 
-pub fn Side.new(drawn: Stretch, sheet: Page) -> Side {
-  Side {
-    from: corner(drawn.from, sheet),
-    to: corner(drawn.to, sheet),
-    drawn,
-    middle: drawn.at(0.5),
+pub fn sides_of(shape: Int, drawn: Linework, pins: Pins, sheet: Page) -> List<Side> {
+  var sides = List<Side>()
+  for i in drawn.shapes[shape] {
+    for at, each in drawn.outlines[i] {
+      sides.append(sides_along(each, pins.get((i, at)) else [], sheet))
+    }
   }
+
+  sides
+}
+
+// The sides that follow a stretch through its pins.
+fn sides_along(drawn: Stretch, pins: [Pin], sheet: Page) -> List<Side> {
+  ends = [sheet.corner_near(drawn.from), sheet.corner_near(drawn.to)]
+  between = pins.filter(pin => not ends.has(sheet.corner_near(pin.point))).sorted_by(pin => pin.t)
+
+  // A pin may be a little off a curve. Halving a long side makes up for that.
+  needs_care = drawn.thirds is not none and not between.is_empty()
+  var stops: List<Pin> = [Pin { t: 0.0, point: drawn.from }], reached = 0.0
+  for next in between + [Pin { t: 1.0, point: drawn.to }] {
+    t = (reached + next.t) / 2.0
+    if needs_care and next.t - reached > 0.5 { stops.push(Pin { t, point: drawn.at(t) }) }
+    stops.push(next)
+    reached = next.t
+  }
+
+  // Off the page, a curve may bulge a hair out of the range that its ends are in.
+  stops.retain(stop => sheet.corner_near(stop.point) is not none)
+  List.filled_by(stops.size - 1, i => Side {
+    from: corner(stops[i].point, sheet),
+    to: corner(stops[i + 1].point, sheet),
+    drawn,
+    middle: drawn.at((stops[i].t + stops[i + 1].t) / 2.0),
+  })
 }
 
 pub fn corner(point: Vector, sheet: Page) -> Point {

@@ -93,9 +93,7 @@ fn band_over(spot: Vector, drawn: Linework) -> List<Fence>? {
 
   chord = chords[nearest.chord]
   t = foot_on([chord], spot).t
-  if 0.0 < t < 1.0 {
-    return band_along(chord.from, chord.to, chord.to - chord.from)
-  }
+  if 0.0 < t < 1.0 { return band_along(chord.from, chord.to, chord.step()) }
 
   // Past an edge's end, the box is turned to face the spot.
   end = chord.at(t)

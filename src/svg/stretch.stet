@@ -14,6 +14,8 @@ pub data Stretch { from: Vector, to: Vector, thirds: (Vector, Vector)? = none }
 // Each stretch starts where the one before it ends, and the first where the last does.
 pub type Outline = List<Stretch>
 
+pub fn Stretch.step(self) -> Vector { @to - @from }
+
 pub fn Stretch.points(self) -> List<Vector> {
   if @thirds is some((first, second)) { [@from, first, second, @to] } else { [@from, @to] }
 }
@@ -42,7 +44,7 @@ pub data Foot { chord: Int, t: F64, distance: F64 }
 pub fn foot_on(chords: [Stretch], point: Vector) -> Foot {
   var best = Foot { chord: 0, t: 0.0, distance: F64.infinity() }
   for i, chord in chords {
-    (step, offset) = (chord.to - chord.from, point - chord.from)
+    (step, offset) = (chord.step(), point - chord.from)
     reach = step.length_squared()
     share = if reach == 0.0 { 0.0 } else { (offset.dot(step) / reach).clamp(0.0, 1.0) }
     distance = (offset - step * share).length()

@@ -1,0 +1,98 @@
+// Finds where the outlines of black shapes meet as they're drawn, so that rounding can't part them.
+//
+// Both outlines get a corner at each such point, and so still meet once they're rounded. An
+// island's border is a chain of stretches that meet, so it stays closed.
+import ./linework { Linework, Place }
+import ./svg/stretch { Stretch, foot_on, tolerance }
+import ./svg/transform { Vector }
+
+// Stretches that come this near are taken to meet, since a file's own numbers are rounded too.
+const touching = 0.5
+
+// A point that a stretch's polygon has to pass through, and how far along the stretch that is.
+pub data Pin { t: F64, point: Vector }
+
+pub type Pins = Map<Place, List<Pin>>
+
+pub fn find(drawn: Linework) -> Pins {
+  var pins = Map<Place, List<Pin>>()
+  for i, outline in drawn.outlines {
+    starts = distances_along(outline)
+    for at, own in outline {
+      for place in drawn.near(own, touching) {
+        if place <= (i, at) or (place.0 == i and are_neighbors(starts, at, place.1)) { continue }
+        for (on_own, on_other) in meetings(own, drawn.at(place)) {
+          pins.get_or_insert((i, at), []).push(on_own)
+          pins.get_or_insert(place, []).push(on_other)
+        }
+      }
+    }
+  }
+
+  pins
+}
+
+// How far along the outline each stretch starts, and then its whole length.
+fn distances_along(outline: [Stretch]) -> List<F64> {
+  var distances: List<F64> = [0.0]
+  for i, each in outline { distances.push(distances[i] + each.step().length()) }
+  distances
+}
+
+// Whether two stretches are near just because the outline leads straight from one to the other.
+fn are_neighbors(starts: [F64], earlier: Int, later: Int) -> Bool {
+  onward = starts[later] - starts[earlier + 1]
+  around = starts[starts.size - 1] - starts[later + 1] + starts[earlier]
+  min(onward, around) <= 2.0 * touching
+}
+
+// The first and the last point where they meet. Whatever lies between those is too thin to keep.
+fn meetings(a: Stretch, b: Stretch) -> List<(Pin, Pin)> {
+  if is_clear_of(a, b) or is_clear_of(b, a) or cross_plainly(a, b) { return [] }
+
+  (along_a, along_b) = (a.chords(), b.chords())
+  var points = (along_a + along_b).map(chord => chord.from) + [a.to, b.to]
+  for chord in along_a {
+    points.append(along_b.filter_map(other => crossing(chord, other)))
+  }
+
+  var found = points.filter_map(point => {
+    (on_a, on_b) = (foot_on(along_a, point), foot_on(along_b, point))
+    if max(on_a.distance, on_b.distance) > touching { return none }
+    (Pin { t: on_a.t, point }, Pin { t: on_b.t, point })
+  })
+
+  found.sort_by(((on_a, _)) => on_a.t)
+  if found.size > 2 { found.remove_range(1, found.size - 1) }
+  found
+}
+
+// How far each end of one stretch is to the side of the line between the other's ends.
+fn offsets(ends: Stretch, line: Stretch) -> (F64, F64) {
+  heading = line.step().normalize_or_zero()
+  (heading.cross(ends.from - line.from), heading.cross(ends.to - line.from))
+}
+
+fn is_clear_of(ends: Stretch, line: Stretch) -> Bool {
+  (start, end) = offsets(ends, line)
+  reach = 2.0 * tolerance + touching
+  min(start, end) > reach or max(start, end) < -reach
+}
+
+fn straddles(ends: Stretch, line: Stretch, margin: F64) -> Bool {
+  (start, end) = offsets(ends, line)
+  min(start, end) < -margin and max(start, end) > margin
+}
+
+fn crossing(a: Stretch, b: Stretch) -> Vector? {
+  if not straddles(a, b, 0.0) or not straddles(b, a, 0.0) { return none }
+  (start, end) = offsets(a, b)
+  a.at(start / (start - end))
+}
+
+// Each polygon keeps within 2 of its stretch, so these two will cross with no pin. At a shallow
+// angle they would too, but might draw a corner of material out into a hairline.
+fn cross_plainly(a: Stretch, b: Stretch) -> Bool {
+  is_steep = a.step().cross(b.step()).abs() > 0.25 * a.step().length() * b.step().length()
+  is_steep and straddles(a, b, 4.0) and straddles(b, a, 4.0)
+}
