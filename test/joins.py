@@ -107,7 +107,16 @@ def thin_wall(rng, s, gap):
     return Scene([loops], gap != 0, None if gap else mouth, rng.choice(["nonzero", "evenodd"]))
 
 
-SCENES = [letter_p, frame_and_slab, closed_c, dot_in_frame, beads, plugged_ring, wave, crescent, thin_wall]
+def notched_disc(rng, s, _):
+    """The same, where the hole follows part of a curve."""
+    start, sweep = rng.uniform(0, math.tau), rng.uniform(0.5, 3)
+    mouth = sketches.ellipse(0j, 3 * s, 3 * s, start, -sweep)
+    data = f"M0 0L{sketches.pair(mouth(0))}A{3 * s} {3 * s} 0 0 0 {sketches.pair(mouth(1))}Z"
+    notch = data, [sketches.bezier(0j, mouth(0)), mouth, sketches.bezier(mouth(1), 0j)]
+    return Scene([[circle(rng, 0j, 3 * s), notch]], 0, mouth, rng.choice(["nonzero", "evenodd"]))
+
+
+SCENES = [letter_p, frame_and_slab, closed_c, dot_in_frame, beads, plugged_ring, wave, crescent, thin_wall, notched_disc]
 
 
 def run(markup, bridge_width, output_format):
@@ -163,5 +172,5 @@ def check(seed):
 
 
 if __name__ == "__main__":
-    for seed in range(int(sys.argv[1]) if sys.argv[1:] else 450):
+    for seed in range(int(sys.argv[1]) if sys.argv[1:] else 500):
         check(seed)
