@@ -47,7 +47,7 @@
 - A curve has a corner wherever it reaches furthest along x or y, so one that only grazes the page's edge is refused.
 - Black outlines are joined wherever they're drawn within 0.005 mm of one another, by a corner that they share. A shape that comes that near the border of the one around it touches it, so it isn't refused for lying inside.
 - An island is cut away if it's nowhere drawn over about 0.036 mm thick, going by the largest circle that fits in it. Thin material that's part of a thicker piece stays, as a sharp corner does.
-- Where rounding would leave nothing of a thin part of a black shape, a sliver up to 0.01 mm wide is cut. Sides enclose nothing if they're on one line or are the same curve, to 0.00001 mm.
+- Where rounding would leave nothing of a thin part of a black shape, a sliver up to 0.01 mm wide is cut. Sides enclose nothing if they're on one line or one ellipse, or are the same curve, to 0.00001 mm.
 - A fill in `rgb()` has just the numbers that README.md lists, with commas between them, so `rgb(0,0%,0)`, `rgb(0.0,0,0)` and `rgb(0 0 0)` are refused. Tabs and line breaks count as spaces.
 - A size in an option is plain digits with at most two after the point, so `2.500` and `1e1` are refused.
 - A file may be in UTF-8, in UTF-16 with a byte-order mark, or in ISO-8859-1 if it says so. It needn't name SVG's namespace. Its DOCTYPE may declare entities of plain text, but no default attributes.

@@ -127,3 +127,9 @@ test "edges that plainly cross get no new corner" {
   open = open_when_turned(0, "<path d='M10 10h3v1z'/><path d='M11 5h1v15h-1z'/>")
   expect open.edges().any(edge => edge.from.w == 3) and open.area() == Fraction(160_000)
 }
+
+test "black that tapers to a point between a curve and a line still closes in an island" {
+  horn = "<path fill-rule='evenodd' d='M5 20a9 9 0 0 0 18 0 9 9 0 0 0-18 0z M23 20h-6v3h6z'/>"
+  turned = "<g transform='rotate({F64(each(-20..20)) / 100.0})'>{horn}</g>"
+  expect island_count(0, turned) == 1
+}

@@ -12,6 +12,8 @@ const touching = 0.5
 // A point that a stretch's polygon has to pass through, and how far along the stretch that is.
 pub data Pin { t: F64, point: Vector }
 
+fn Pin.is_at_end(self) -> Bool { @t == 0.0 or @t == 1.0 }
+
 pub type Pins = Map<Place, List<Pin>>
 
 pub fn find(drawn: Linework) -> Pins {
@@ -21,15 +23,50 @@ pub fn find(drawn: Linework) -> Pins {
     for at, own in outline {
       for place in drawn.near(own, touching) {
         if place <= (i, at) or (place.0 == i and are_neighbors(starts, at, place.1)) { continue }
-        for (on_own, on_other) in meetings(own, drawn.at(place)) {
-          pins.get_or_insert((i, at), []).push(on_own)
-          pins.get_or_insert(place, []).push(on_other)
+        for point in meetings(own, drawn.at(place)) {
+          for (owner, pin) in pins_for(point, (i, at), place, drawn) {
+            pins.get_or_insert(owner, []).push(pin)
+          }
         }
       }
     }
   }
 
   pins
+}
+
+// If the point is just past one outline's corner, pinning the other to that corner is enough.
+fn pins_for(point: Vector, a: Place, b: Place, drawn: Linework) -> List<(Place, Pin)> {
+  both: List<(Place, Pin)> = [pin_near(point, a, drawn), pin_near(point, b, drawn)]
+  for i, (place, pin) in both {
+    if not pin.is_at_end() { continue }
+    (other, moved) = pin_near(drawn.at(place).at(pin.t), both[1 - i].0, drawn)
+    if not moved.is_at_end() { return [(other, moved)] }
+  }
+
+  both
+}
+
+// A point by a corner may be beside a later or an earlier stretch. It goes to the nearest, or the
+// polygon would double back.
+fn pin_near(point: Vector, place: Place, drawn: Linework) -> (Place, Pin) {
+  (i, start) = place
+  outline = drawn.outlines[i]
+  var best = start, foot = foot_on(outline[start].chords(), point)
+  for way in [1, -1] {
+    for steps in 1..outline.size {
+      at = (start + way * steps).floor_mod(outline.size)
+      corner = if way > 0 { outline[at].from } else { outline[at].to }
+      if (corner - point).length() > touching { break }
+      other = foot_on(outline[at].chords(), point)
+      if other.distance < foot.distance {
+        best = at
+        foot = other
+      }
+    }
+  }
+
+  ((i, best), Pin { t: foot.t, point })
 }
 
 // How far along the outline each stretch starts, and then its whole length.
@@ -47,7 +84,7 @@ fn are_neighbors(starts: [F64], earlier: Int, later: Int) -> Bool {
 }
 
 // The first and the last point where they meet. Whatever lies between those is too thin to keep.
-fn meetings(a: Stretch, b: Stretch) -> List<(Pin, Pin)> {
+fn meetings(a: Stretch, b: Stretch) -> List<Vector> {
   if is_clear_of(a, b) or is_clear_of(b, a) or cross_plainly(a, b) { return [] }
 
   (along_a, along_b) = (a.chords(), b.chords())
@@ -56,15 +93,14 @@ fn meetings(a: Stretch, b: Stretch) -> List<(Pin, Pin)> {
     points.append(along_b.filter_map(other => crossing(chord, other)))
   }
 
-  var found = points.filter_map(point => {
-    (on_a, on_b) = (foot_on(along_a, point), foot_on(along_b, point))
-    if max(on_a.distance, on_b.distance) > touching { return none }
-    (Pin { t: on_a.t, point }, Pin { t: on_b.t, point })
+  points.retain(point => {
+    max(foot_on(along_a, point).distance, foot_on(along_b, point).distance) <= touching
   })
 
-  found.sort_by(((on_a, _)) => on_a.t)
-  if found.size > 2 { found.remove_range(1, found.size - 1) }
-  found
+  points.sort_by(point => foot_on(along_a, point).t)
+  if points.size > 2 { points.remove_range(1, points.size - 1) }
+  points.dedup()
+  points
 }
 
 // How far each end of one stretch is to the side of the line between the other's ends.

@@ -9,6 +9,9 @@ import ./svg/stretch { Stretch }
 import ./svg/transform { Vector }
 import ./sweep
 
+// A pin that's this near its curve is on it, as nearly as a stretch's chords can tell.
+const on_curve = 0.04
+
 // A side of a polygon. It stands for some or all of a stretch, and `middle` is halfway along that.
 pub data Side { from: Point, to: Point, drawn: Stretch, middle: Vector }
 
@@ -28,8 +31,10 @@ fn sides_along(drawn: Stretch, pins: [Pin], sheet: Page) -> List<Side> {
   ends = [sheet.corner_near(drawn.from), sheet.corner_near(drawn.to)]
   between = pins.filter(pin => not ends.has(sheet.corner_near(pin.point))).sorted_by(pin => pin.t)
 
-  // A pin may be a little off a curve. Halving a long side makes up for that.
-  needs_care = drawn.thirds is not none and not between.is_empty()
+  // A pin may be a little to the side of a curve. Halving a long side makes up for that.
+  heading = drawn.step().normalize_or_zero()
+  needs_care = drawn.thirds is not none
+    and between.any(pin => heading.cross(pin.point - drawn.at(pin.t)).abs() > on_curve)
   var stops: List<Pin> = [Pin { t: 0.0, point: drawn.from }], reached = 0.0
   for next in between + [Pin { t: 1.0, point: drawn.to }] {
     t = (reached + next.t) / 2.0

@@ -10,7 +10,7 @@ import ./stencil
 import ./svg/stretch { Stretch, foot_on }
 import ./svg/transform { Vector }
 
-// Rounding moves an edge by up to 1.71, so material that wasn't drawn is all this near a true edge.
+// Rounding moves an edge by up to 1.75, so material that wasn't drawn is all this near a true edge.
 const always_thin = 1.8
 
 // A box that reaches this far beside an edge, and this far past its ends, stays under 2 from it. So

@@ -17,6 +17,8 @@ import sketches
 from artwork import ALLOWED, FINE, fills, flatten, is_near, on_edge, read_rings
 from slabs import edges
 
+KEPT_SEEDS = [3699, 5719, 6969, 7639, 8149, 23609]  # In these, two corners on a seam nearly coincide.
+
 
 @dataclass
 class Scene:
@@ -172,5 +174,5 @@ def check(seed):
 
 
 if __name__ == "__main__":
-    for seed in range(int(sys.argv[1]) if sys.argv[1:] else 500):
+    for seed in [*range(int(sys.argv[1]) if sys.argv[1:] else 500), *KEPT_SEEDS]:
         check(seed)

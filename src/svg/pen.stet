@@ -3,7 +3,7 @@
 import math { pi, tau }
 import vectors { vec2 }
 import ../geometry
-import ./stretch { Outline, Stretch, is_straight, tolerance }
+import ./stretch { Outline, Oval, Stretch, is_straight, tolerance }
 import ./transform { Transform, Vector }
 
 // A curve that gets this far is out of range on any page, so there's no use in following it.
@@ -33,14 +33,14 @@ pub fn Pen.move_to(edit self, point: Vector) {
   @here = point
 }
 
-pub fn Pen.line_to(edit self, point: Vector) { @stretch_to(point, none) }
+pub fn Pen.line_to(edit self, point: Vector) { @stretch_to(point, none, none) }
 
 // An outline's first stretch is the line that closes it.
-fn Pen.stretch_to(edit self, point: Vector, thirds: (Vector, Vector)?) {
+fn Pen.stretch_to(edit self, point: Vector, thirds: (Vector, Vector)?, oval: Oval?) {
   corner = @place(point)
   edit outline = @drawn[@drawn.size - 1]
   from = replace(edit outline[0].from, corner)
-  outline.push(Stretch { from, to: corner, thirds })
+  outline.push(Stretch { from, to: corner, thirds, oval })
   @here = point
 }
 
@@ -51,7 +51,13 @@ fn Pen.place(self, point: Vector) -> Vector { @to_page.apply(point) else fail To
 // Follows a curve from t = 0 to t = 1, with a corner at each of the turns between. Over a step of
 // h, a chord strays by at most h² / 8 times the longest second derivative on the page. `bend`
 // bounds that, and has to be largest at one end of any stretch.
-fn Pen.follow(edit self, turns: [F64], bend: fn(F64) -> F64, curve: fn(F64) -> Vector) {
+fn Pen.follow(
+  edit self,
+  oval: Oval?,
+  turns: [F64],
+  bend: fn(F64) -> F64,
+  curve: fn(F64) -> Vector,
+) {
   var from = 0.0
   for to in turns.filter(t => 0.0 < t < 1.0).sorted_by(t => t) + [1.0] {
     needed = (to - from) * (max(bend(from), bend(to)) / (8.0 * tolerance)).sqrt()
@@ -60,7 +66,7 @@ fn Pen.follow(edit self, turns: [F64], bend: fn(F64) -> F64, curve: fn(F64) -> V
     for step in 1..=steps {
       t = to - (to - from) * F64(steps - step) / F64(steps)
       thirds = (@place(curve(t - 2.0 * third)), @place(curve(t - third)))
-      @stretch_to(curve(t), if needed > 0.0 { thirds } else { none })
+      @stretch_to(curve(t), if needed > 0.0 { thirds } else { none }, oval)
       if @place(@here).length() > max_reach { fail TooFar {} }
     }
 
@@ -81,6 +87,7 @@ pub fn Pen.cubic_to(edit self, first: Vector, second: Vector, end: Vector) {
   turns = roots(a.x, b.x, c.x) + roots(a.y, b.y, c.y)
   is_line = is_straight([p, q, r, s])
   @follow(
+    none,
     turns,
     t => if is_line { 0.0 } else { 6.0 * (a * t + b).length() },
     t => {
@@ -120,7 +127,9 @@ pub fn Pen.arc(edit self, arc: Arc) {
   widest_radius = ((u.x + v.y).hypot(u.y - v.x) + (u.x - v.y).hypot(u.y + v.x)) / 2.0
   (x_turn, y_turn) = (v.x.atan2(u.x).floor_mod(pi), v.y.atan2(u.y).floor_mod(pi))
   turns = [x_turn, x_turn + pi, y_turn, y_turn + pi].map(turn => turn / angle)
+  (center, reach) = (@place(start) - u, vec2(u.x.hypot(v.x), u.y.hypot(v.y)))
   @follow(
+    [center - reach, center + reach],
     turns,
     _ => widest_radius * angle * angle,
     t => {

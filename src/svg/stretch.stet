@@ -9,7 +9,10 @@ pub const tolerance = 1.0
 const noise = 0.001
 
 // A curved one also has the points that are one and two thirds of the way along it.
-pub data Stretch { from: Vector, to: Vector, thirds: (Vector, Vector)? = none }
+pub data Stretch { from: Vector, to: Vector, thirds: (Vector, Vector)? = none, oval: Oval? = none }
+
+// Opposite corners of the box around the ellipse that an arc is part of.
+pub type Oval = [Vector; 2]
 
 // Each stretch starts where the one before it ends, and the first where the last does.
 pub type Outline = List<Stretch>
@@ -56,10 +59,12 @@ pub fn foot_on(chords: [Stretch], point: Vector) -> Foot {
   best
 }
 
-// Whether both are on one straight line, or are the same curve in either direction.
+// Whether both are on one line or one ellipse, or are the same curve in either direction.
 pub fn Stretch.runs_along(self, other: Stretch) -> Bool {
+  if @oval is some(a) and other.oval is some(b) and are_same(a, b) { return true }
   (own, others) = (@points(), other.points())
-  is_straight(own + others) or are_same(own, others) or are_same(own, others.reversed())
+  if @thirds is none and other.thirds is none { return is_straight(own + others) }
+  are_same(own, others) or are_same(own, others.reversed())
 }
 
 fn are_same(a: [Vector], b: [Vector]) -> Bool {
