@@ -1,7 +1,7 @@
 # Notes
 
 ## Open questions about the spec
-- What if no bridge fits in the chosen direction? The ticket doesn't say, and rule 2 forbids giving the island up, so it gets a bridge the other way. So does a large island that would otherwise be warned that a second bridge doesn't fit. Would you rather have that warning? And should a bridge that runs the other way get a warning of its own? Today it gets none.
+- A neck that's drawn between 0.005 and 0.04 mm thick may be cut away, but usually stays, and then holds with no warning. Would you rather it were always cut, so that what hangs by it gets a bridge?
 
 ## Rules that must always hold
 1. Nothing falls out unannounced: every island is tied to the frame, or is named as unsupported.
@@ -31,6 +31,7 @@
 - A bridge's sides are at whole numbers. Its length is the longest line along it, rounded up.
 - Each end of a bridge lies on one unbroken stretch of edge, which may slant, bend or step, but not double back. The material behind it may be of any thickness, but another opening mustn't touch it.
 - Of bridges that are equally short, the one in the middle of the widest room is chosen.
+- Where the chosen direction has no room, a first or second bridge runs the other way, with no warning of its own.
 - As few first bridges as possible run against the chosen direction, and of such sets the shortest is chosen.
 - An island may hang from other islands. Islands that can't reach the frame get no bridges, even to each other.
 - A horizontal and a vertical bridge may cross, and the area that they share counts once.

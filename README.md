@@ -50,7 +50,7 @@ In the same sense, no hole may lie inside another hole of its shape, open or pro
 
     stencil-bridges: "openings[0].holes[1]": lies inside holes[0]; list it as a shape of its own, or remove it
 
-Material of any thickness holds. A hairline neck or sliver counts as sound and gets no warning, though a cutter may go through it.
+In a JSON job, material of any thickness holds. A hairline neck or sliver counts as sound and gets no warning, though a cutter may go through it.
 
 Time and memory grow with the number of places where edges meet and of openings that overlap, so thousands of shapes that all overlap one another can take gigabytes.
 
@@ -81,7 +81,9 @@ Whatever paints nothing, such as a hidden layer, is skipped. Anything else that 
 
 That includes a shape in no namespace (`xmlns=""`) on a page that names SVG's, since only some viewers draw it, and a style that changes the picture by a reset, such as `transform:none`, `d:none`, `rx:initial` or `all:initial`. A reset with nothing to undo is accepted.
 
-Curves become straight edges, and corners are rounded to hundredths of a mm, so the cut is within 0.02 mm of what you drew. The job's rules and limits then apply, in hundredths, with y up from the page's bottom left corner. Where two black shapes should join along a curve, let them overlap, or rounding may leave slivers between them, which are islands like any other. A page of 2,000 curved letters takes a few seconds.
+Curves become straight edges, and corners are rounded to hundredths of a mm, so the cut is within 0.02 mm of what you drew. The job's rules and limits then apply, in hundredths, with y up from the page's bottom left corner. A page of 2,000 curved letters takes a few seconds.
+
+Black that touches or overlaps as you drew it is joined, even at one point or within one path, and what it encloses is an island like any other. Material that's drawn under 0.04 mm thick may be cut away, specks included. Anything thicker holds, and so does a thinner neck that's left, with no warning.
 
 ## The output
 
@@ -93,7 +95,7 @@ For artwork, the report and warnings are in mm and mm², and the JSON is in hund
 
 The proofs start from the islands and the corridors that the program finds. A piece is an island or the frame, and a corridor is an open stretch between two pieces, with no detail in it. Finding and measuring those is only tested.
 
-For artwork, the proofs and checks are about the rounded polygons, not the drawing. Where black shapes meet along a slant or a curve without overlapping, rounding can leave a hairline that counts as material. A letter's middle may then hang by that alone, with no warning, so overlap such shapes (see REVIEWS.md).
+For artwork, the proofs and checks are about the rounded polygons, not the drawing. That those have the drawing's islands is only tested.
 
 **Proved,** for every run that gives a plan
 - Every island has a chain of the plan's bridges to the frame, or is marked unsupported. If any is marked, the command doesn't exit with 0.
@@ -114,6 +116,7 @@ Those proofs are about where a bridge is placed and which pieces it's between. I
 
 **Only tested**
 - Reading artwork: that it's cut to within 0.02 mm or refused, that no bridge reaches further than that into a red shape, and that no opening meets the page's edge.
+- That black which touches is joined with no hairline left between, and that material 0.04 mm thick is kept.
 - That a job is refused for an opening or a hole inside another exactly when it has one.
 - Reading the job, finding the islands and the corridors, and that no small island is taken for a large one.
 - That as few first bridges as possible run against the chosen direction, and that their total length is then the least it can be.
@@ -122,4 +125,4 @@ Those proofs are about where a bridge is placed and which pieces it's between. I
 - The outlines, and the geometry that the checks rely on.
 - The printing, including that each marked island is named, and that the SVGs and the report are the exact plan rounded to thousandths. The checks run before that rounding.
 
-src/model.tests compares plans with a search of every square on a grid, and tears each bridge in turn. test/slanted.py, which needs python3, checks leaning letters, tangled polygons and crowded openings in all four formats, with exact geometry and a search for bridges of its own. Where a corridor has more than 64 places for a bridge, that search tries enough to find the shortest, but could miss room for a second. The grid is planned in each direction, and test/directed.py runs the slanted checks with one chosen. src/nesting.tests and test/nested.py compare the refusals of nested openings and holes with slow models, on a grid and on slanted shapes. test/speed.py checks that jobs with many slanted crossings, and pages of thousands of letters, aren't far slower than a square lattice. test/artwork.py compares the cutting files of random drawings with their true curves, which it works out by itself, and test/lettering.py times 2,000 curved letters. No test compares artwork with another program's rendering.
+src/model.tests compares plans with a search of every square on a grid, and tears each bridge in turn. test/slanted.py, which needs python3, checks leaning letters, tangled polygons and crowded openings in all four formats, with exact geometry and a search for bridges of its own. Where a corridor has more than 64 places for a bridge, that search tries enough to find the shortest, but could miss room for a second. The grid is planned in each direction, and test/directed.py runs the slanted checks with one chosen. src/nesting.tests and test/nested.py compare the refusals of nested openings and holes with slow models, on a grid and on slanted shapes. test/speed.py checks that jobs with many slanted crossings, and pages of thousands of letters, aren't far slower than a square lattice. test/artwork.py compares the cutting files of random drawings with their true curves, which it works out by itself. test/joins.py counts the islands of shapes that touch or nearly do, at many angles and scales, and test/lettering.py times 2,000 curved letters. No test compares artwork with another program's rendering.
