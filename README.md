@@ -9,7 +9,7 @@ Cut an O from a stencil and its middle falls out. This command finds such island
     tmp/stencil-bridges -f json < examples/road.json                     # exact numbers
     tmp/stencil-bridges --bridge-width 2.5 examples/bay.svg -f svg > tmp/cut.svg
 
-It takes a JSON job or SVG artwork. It exits with 0 if every island is held, 1 if any is unsupported, 2 if the job can't be read or is refused, and 3 if the output can't be written. If a reader stops early, as `head` does, 0 becomes 141. Unsupported islands are also named on standard error, and the rest of the plan is still printed.
+It takes a JSON job or SVG artwork. It exits with 0 if every island is held, 1 if any is unsupported, 2 if the job can't be read or is refused, and 3 if the output can't be written. If a reader stops early, as `head` does, 0 becomes 141. Unsupported islands are also named on standard error, and the rest of the plan is still printed. A large island with no room for a second bridge either way, and no neighbor's bridge to stand in, gets a warning there too, which doesn't change the exit code.
 
 ## The job
 
@@ -34,7 +34,7 @@ Here the thin left stroke is protected, so the bridge crosses the right one, and
 | `max_bridge_length` | Optional. No bridge is longer. |
 | `bridge_direction` | Optional. `vertical`, `horizontal` or `any`, in lower case. The default is `any`, which favors neither. |
 
-With `vertical`, first and second bridges are vertical, however much shorter or better spaced horizontal ones would be. A horizontal bridge is a last resort, for an island that would otherwise be unsupported, or be warned that a second bridge doesn't fit. The report says which way each bridge runs. `horizontal` is the same the other way round.
+With `vertical`, first and second bridges are vertical, however much shorter or better spaced horizontal ones would be. A horizontal bridge is a last resort, for an island that would otherwise be unsupported, or be warned that a second bridge doesn't fit. It gets no warning of its own, but the report says which way each bridge runs. `horizontal` is the same the other way round.
 
 An island's load is its own area, plus the areas of all the islands that hang from it by first bridges, directly or through others. So a thin ring is large if it carries a heavy middle. Second bridges change no load, and every format prints an island's own area.
 
@@ -90,6 +90,14 @@ Black that touches or overlaps as you drew it is joined, even at one point or wi
 Cutting outlines go counterclockwise around what's open, and clockwise around an island that's still loose. A bridge's ends follow the edges that they meet, so corners and areas may be fractions. The report and the SVGs round them to thousandths. The JSON writes them exactly, as strings such as `"11/3"`, and calls the frame piece 0. For a JSON job, the SVGs use its units, so set the scale in the cutter's software. In the preview, bridges are blue, protected details green and unsupported islands red.
 
 For artwork, the report and warnings are in mm and mm², and the JSON is in hundredths of a mm, both with y up. The cutting file and the preview cover the page at its real size, with y down, so they lie exactly over the artwork. The page's edge isn't cut.
+
+## Known limits
+
+- A notch that shares only part of a Bezier curve with its outline gets a hairline cut across its mouth, and becomes an island. `M20 40C20 8 84 8 84 40V70H20Z M30 22C42 14 62 14 74 22V50H30Z`, with `evenodd`, shows it. Draw the notch as part of the outline to avoid that.
+- Some broken numbers and odd styles are misread, not refused. A shape with `opacity="0."` isn't cut, a stroke whose width is `0 mm` is ignored, and a `/*` inside `url()` hides the rest of a `style`.
+- A large island's two supports may be just one unit apart, which in artwork is 0.01 mm, with no warning.
+- A second bridge may run against the chosen direction because the first isn't moved over to make room for it. It also stays if a later bridge makes it needless.
+- A black middle inside another shape isn't refused if its path also has a part elsewhere. It's cut away, just as it looks on screen.
 
 ## What's proved, checked and tested
 
