@@ -897,3 +897,165 @@ test "a neck that's drawn 0.05 mm thick holds" with scenarios {
     expect run_command("--bridge-width 2", input: sign) == CommandResult { stdout: expected }
   })
 }
+
+test "an island with no room in the chosen direction gets a bridge against it" with scenarios {
+  covered_o = """
+    \{"bridge_direction": "vertical", "bridge_width": 2, "openings": [\{"name": "O",
+      "outline": [[0,0],[20,0],[20,30],[0,30]], "holes": [[[3,6],[15,6],[15,24],[3,24]]]}],
+      "protected": [\{"outline": [[0,0],[20,0],[20,6],[0,6]]},
+        \{"outline": [[0,24],[20,24],[20,30],[0,30]]}]}
+    """
+  expected = """
+    Cutting outlines
+      (0, 0) (20, 0) (20, 30) (0, 30) (0, 16) (3, 16) (3, 24) (15, 24) (15, 6) (3, 6) (3, 14) (0, 14)
+
+    Islands
+      island 1 in O at (3, 6), area 216: supported
+
+    Bridges
+      island 1 to the frame: horizontal, length 3, x 0 to 3, y 14 to 16
+
+    Open area
+      before: 384
+      after: 378
+      lost: 6
+
+    """
+  with_tool(() => {
+    expect run_command("", input: covered_o) == CommandResult { stdout: expected }
+  })
+}
+
+test "one preview shows a bridge, a detail and an unsupported island" with scenarios {
+  sign = """
+    \{"bridge_width": 2, "openings": [
+      \{"name": "O", "outline": [[0,0],[20,0],[20,30],[0,30]],
+        "holes": [[[3,6],[15,6],[15,24],[3,24]]]},
+      \{"name": "dot", "outline": [[30,0],[40,0],[40,10],[30,10]],
+        "holes": [[[34,4],[35,4],[35,5],[34,5]]]}],
+      "protected": [\{"outline": [[0,0],[3,0],[3,30],[0,30]]}]}
+    """
+  expected = """
+    <svg xmlns='http://www.w3.org/2000/svg' viewBox='-4 -34 48 38'>
+    <rect x='-4' y='-34' width='100%' height='100%' fill='#d9c7a3'/>
+    <path id='unsupported' fill='#d62828' opacity='1' d='M34,-4 L34,-5 L35,-5 L35,-4 Z'/>
+    <path id='open' fill='#ffffff' opacity='1' d='M0,0 L20,0 L20,-14 L15,-14 L15,-6 L3,-6 L3,-24 L15,-24 L15,-16 L20,-16 L20,-30 L0,-30 Z M30,0 L40,0 L40,-10 L30,-10 Z M34,-4 L34,-5 L35,-5 L35,-4 Z'/>
+    <path id='bridges' fill='#1d5fbf' opacity='1' d='M20,-14 L20,-16 L15,-16 L15,-14 Z'/>
+    <path id='protected' fill='#2a9d5c' opacity='0.4' d='M0,0 L3,0 L3,-30 L0,-30 Z'/>
+    </svg>
+
+    """
+  message = "island 1 in dot at (34, 4), area 1: UNSUPPORTED"
+  with_tool(() => {
+    expect run_command("-f preview", input: sign)
+      == CommandResult { exit_code: 1, stdout: expected, stderr: "stencil-bridges: {message}\n" }
+  })
+}
+
+test "the JSON gives the exact end of a bridge to a pointed island" with scenarios {
+  letter_a = with_openings([
+    `{"name": "A", "outline": [[0,0],[24,0],[24,40],[0,40]], "holes": [[[4,9],[16,9],[11,30]]]}`,
+  ])
+  expected = [
+    `{"outlines":[[[0,0],[24,0],[24,40],[0,40],[0,11],["14/3",11],[11,30],[16,9],[0,9]]],`,
+    `"islands":[{"number":1,"opening":"A","lowest_corner":[4,9],"area":126,"status":"supported"}],`,
+    `"bridges":[{"island":1,"to":0,"is_second":false,"direction":"horizontal","length":5,`,
+    `"outline":[[4,9],["14/3",11],[0,11],[0,9]]}],`,
+    `"open_area":{"before":834,"after":"2476/3","lost":"26/3"}}`,
+    "\n",
+  ].join("")
+  with_tool(() => {
+    expect run_command("-f json", input: letter_a) == CommandResult { stdout: expected }
+  })
+}
+
+test "a hole that sticks out of its outline is refused" with scenarios {
+  letter = with_openings([
+    `{"name": "O", "outline": [[0,0],[20,0],[20,30],[0,30]], `
+      + `"holes": [[[3,6],[21,6],[21,24],[3,24]]]}`,
+  ])
+  message = `"openings[0].holes": must lie within the outline`
+  with_tool(() => {
+    expect run_command("", input: letter)
+      == CommandResult { exit_code: 2, stderr: "stencil-bridges: {message}\n" }
+  })
+}
+
+fn on_small_page(content: [Str]) -> Text {
+  size = `width="60mm" height="60mm" viewBox="0 0 60 60"`
+  "<svg xmlns='http://www.w3.org/2000/svg' {size}>{content.join("")}</svg>"
+}
+
+test "an island that's 0.04 mm thick is bridged, and one of 0.03 mm is cut away" with scenarios {
+  sign = on_small_page([
+    `<path id="plate" fill-rule="evenodd"`,
+    ` d="M10 10h40v40H10Z M20 20h20v.04H20Z M20 35h20v.03H20Z"/>`,
+  ])
+  expected = """
+    Cutting outlines
+      (10, 10) (50, 10) (50, 50) (31, 50) (31, 40) (40, 40) (40, 39.96) (20, 39.96) (20, 40) (29, 40) (29, 50) (10, 50)
+
+    Islands
+      island 1 in plate at (20, 39.96), area 0.8: supported
+
+    Bridges
+      island 1 to the frame: vertical, length 10, x 29 to 31, y 40 to 50
+
+    Open area
+      before: 1599.2
+      after: 1579.2
+      lost: 20
+
+    """
+  with_tool(() => {
+    expect run_command("--bridge-width 2", input: sign) == CommandResult { stdout: expected }
+  })
+}
+
+test "a notch is open at its mouth, and an idle reset or stray is passed over" with scenarios {
+  sign = on_small_page([
+    `<path id="U" fill-rule="evenodd" style="transform:none"`,
+    ` d="M10 10h40v40H10Z M20 10h20v20H20Z"/>`,
+    `<rect xmlns="" width="60" height="60" fill="none"/>`,
+  ])
+  expected = """
+    Cutting outlines
+      (10, 10) (50, 10) (50, 50) (40, 50) (40, 30) (20, 30) (20, 50) (10, 50)
+
+    Islands
+      none
+
+    Bridges
+      none
+
+    Open area
+      before: 1200
+      after: 1200
+      lost: 0
+
+    """
+  with_tool(() => {
+    expect run_command("--bridge-width 2", input: sign) == CommandResult { stdout: expected }
+  })
+}
+
+test "a shape that's no more than a hairline is refused" with scenarios {
+  sign = on_small_page([`<rect id="hair" x="10" y="10" width="0.004" height="20"/>`])
+  message = `"hair": encloses no area; give it some, or remove it`
+  with_tool(() => {
+    expect run_command("--bridge-width 2", input: sign)
+      == CommandResult { exit_code: 2, stderr: "stencil-bridges: {message}\n" }
+  })
+}
+
+test "a shape in no namespace is refused for that, and not for its reset" with scenarios {
+  sign = on_small_page([
+    `<rect id="both" xmlns="" x="10" y="10" width="20" height="20" transform="translate(5)"`,
+    ` style="transform:none"/>`,
+  ])
+  message = `"both": is in no namespace; give it xmlns="http://www.w3.org/2000/svg", or remove it`
+  with_tool(() => {
+    expect run_command("--bridge-width 2", input: sign)
+      == CommandResult { exit_code: 2, stderr: "stencil-bridges: {message}\n" }
+  })
+}
