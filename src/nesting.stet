@@ -1,12 +1,11 @@
 // Finds a region that lies inside another, from the same sweep that finds their union.
 import ./geometry { Edge }
-import ./region { Region }
-import ./sweep { Arrangement, Segment }
+import ./region { Overlay, Region }
+import ./sweep { Segment }
 
 // The borders of a list of regions, cut into segments wherever they meet.
 pub type Layers {
-  edges: List<Edge>,
-  arrangement: Arrangement,
+  overlay: Overlay,
   edge_regions: List<Int>,   // This is the region that each edge borders.
   borders: List<List<Int>>,  // These are all the segments of each region.
   samples: List<List<Int>>,  // Each region has one segment from each of its rings.
@@ -23,11 +22,11 @@ pub fn Layers.new(regions: [Region]) -> Layers {
     }
   }
 
-  arrangement = sweep.arrange(edges)
+  overlay = Overlay(edges)
   var borders = List.filled(regions.size, List<Int>())
   var samples = List.filled(regions.size, List<Int>())
-  var meeting = List.filled(arrangement.vertices.size, List<Int>())
-  for i, segment in arrangement.segments {
+  var meeting = List.filled(overlay.arrangement.vertices.size, List<Int>())
+  for i, segment in overlay.arrangement.segments {
     meeting[segment.low].push(i)
     meeting[segment.high].push(i)
     for edge in segment.sources {
@@ -36,10 +35,10 @@ pub fn Layers.new(regions: [Region]) -> Layers {
     }
   }
 
-  Layers { edges, arrangement, edge_regions, borders, samples, meeting }
+  Layers { overlay, edge_regions, borders, samples, meeting }
 }
 
-pub fn Layers.union(self) -> Region { Region.of_arranged(@edges, @arrangement) }
+pub fn Layers.union(self) -> Region { @overlay.region() }
 
 pub data Nested { inner: Int, outer: Int }
 
@@ -70,7 +69,7 @@ pub fn Layers.first_nested(self) -> Nested? {
 // Each segment knows its neighbor to the left, so they form trees. A walk up and down those crosses
 // one segment at a time, and so only has to keep one set of the regions that it's in.
 fn Layers.find_covers(self) -> List<List<Int>> {
-  segments = @arrangement.segments
+  segments = @overlay.arrangement.segments
   samples = Set.of(@samples.flat_map(each => each))
   var to_right = List.filled(segments.size, List<Int>()), waiting = List<Int>()
   for i, segment in reverse segments {
@@ -104,14 +103,14 @@ fn toggle(edit inside: Set<Int>, regions: [Int]) {
 }
 
 fn Layers.regions_along(self, segment: Int) -> List<Int> {
-  @arrangement.segments[segment].sources.map(edge => @edge_regions[edge])
+  @overlay.arrangement.segments[segment].sources.map(edge => @edge_regions[edge])
 }
 
 // Removes the regions whose borders meet this one's anywhere.
 fn Layers.remove_touching(self, edit others: Set<Int>, region: Int) {
   for segment in @borders[region] {
     if others.is_empty() { return }
-    Segment { low, high, .. } = @arrangement.segments[segment]
+    Segment { low, high, .. } = @overlay.arrangement.segments[segment]
     for near in @meeting[low] + @meeting[high] {
       for other in @regions_along(near) { others.swap_remove(other) }
     }

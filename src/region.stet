@@ -29,7 +29,7 @@ pub fn Region.of_polygon(corners: [Point], shape: Int? = none) -> Region {
 
 // What the polygons fill between them, so that one may be a hole in another.
 pub fn Region.of_polygons(polygons: [List<Point>], rule: FillRule, shape: Int? = none) -> Region {
-  overlay(polygons.flat_map(corners => polygon_edges(corners, shape)), [], rule)
+  Overlay(polygons.flat_map(corners => polygon_edges(corners, shape)), rule: rule).region()
 }
 
 fn polygon_edges(corners: [Point], shape: Int?) -> List<Edge> {
@@ -43,34 +43,14 @@ fn polygon_edges(corners: [Point], shape: Int?) -> List<Edge> {
 }
 
 // The edges have to form closed paths.
-pub fn Region.enclosed_by(edges: [Edge]) -> Region { overlay(edges, []) }
-
-// The same, for edges that have been arranged already.
-pub fn Region.of_arranged(
-  edges: [Edge],
-  arrangement: Arrangement,
-  rule: FillRule = :nonzero,
-) -> Region {
-  borders = find_borders(arrangement, edges, edges.size, rule)
-  Region { rings: trace_rings(arrangement.vertices, borders) }
-}
-
-// For each segment that has nothing filled on either side, the numbers of the edges along it.
-pub fn canceled_edges(edges: [Edge], arrangement: Arrangement, rule: FillRule) -> List<List<Int>> {
-  var canceled = List<List<Int>>()
-  for i, sides in find_sides(arrangement, edges, edges.size, rule) {
-    if not sides.left and not sides.right { canceled.push(arrangement.segments[i].sources) }
-  }
-
-  canceled
-}
+pub fn Region.enclosed_by(edges: [Edge]) -> Region { Overlay(edges).region() }
 
 pub fn Region.union(regions: [Region]) -> Region {
   Region.enclosed_by(regions.flat_map(region => region.edges()))
 }
 
 pub fn Region.without(self, other: Region) -> Region {
-  if other.is_empty() { self } else { overlay(@edges(), other.edges()) }
+  if other.is_empty() { self } else { Overlay(@edges(), other.edges()).region() }
 }
 
 // Fills parts of what's outside, given the numbers of all the rings that border them.
@@ -115,40 +95,40 @@ pub data Gap { left: Int, right: Int, bottom: Vertex, top: Vertex }
 // Given the edges of two regions, finds everywhere that a level line can cross the first without
 // entering the second, from bottom to top.
 pub fn gaps(own: [Edge], avoided: [Edge]) -> List<Gap> {
-  edges = own + avoided
-  arrangement = sweep.arrange(edges)
-  sides = find_sides(arrangement, edges, own.size, :nonzero)
+  Overlay { arrangement, coverage, .. } = Overlay(own, avoided)
   Arrangement { vertices, segments, cells } = arrangement
   cells.filter_map(cell => {
     (left, right) = (segments[cell.left].sources[0], segments[cell.right].sources[0])
-    if not sides[cell.left].right or left >= own.size or right >= own.size { return none }
+    if not coverage[cell.left].right or left >= own.size or right >= own.size { return none }
     Gap { left, right, bottom: vertices[cell.bottom], top: vertices[cell.top] }
   })
 }
 
-// What the kept edges wind around, and the removed edges don't.
-fn overlay(kept: [Edge], removed: [Edge], rule: FillRule = :nonzero) -> Region {
-  edges = kept + removed
-  arrangement = sweep.arrange(edges)
-  borders = find_borders(arrangement, edges, kept.size, rule)
-  Region { rings: trace_rings(arrangement.vertices, borders) }
+// Closed paths that are laid over one another, and cut wherever they meet.
+pub type Overlay {
+  pub readonly edges: List<Edge>,
+  pub readonly arrangement: Arrangement,
+  coverage: List<Coverage>,  // There's one for each segment.
 }
+
+// Whether it's filled on each side of a segment.
+type Coverage { left: Bool, right: Bool }
 
 // How many times the kept and the removed edges wind around a point.
 type Winding { kept: Int = 0, removed: Int = 0 }
 
 fn Winding.is_inside(self, rule: FillRule) -> Bool { @removed == 0 and rule.fills(@kept) }
 
-// Whether the region is on each side of a segment.
-type Sides { left: Bool, right: Bool }
-
-fn find_sides(
-  arrangement: Arrangement,
-  edges: [Edge],
-  kept_count: Int,
-  rule: FillRule,
-) -> List<Sides> {
-  var sides = List<Sides>(), right_of = List<Winding>()
+// It fills what the kept edges wind around, and the removed edges don't.
+pub fn Overlay.new(
+  take kept: List<Edge>,
+  removed: [Edge] = [],
+  rule: FillRule = :nonzero,
+) -> Overlay {
+  kept_count = kept.size
+  edges = kept + removed
+  arrangement = sweep.arrange(edges)
+  var coverage = List<Coverage>(), right_of = List<Winding>()
   for segment in arrangement.segments {
     left = if segment.left is some(neighbor) { right_of[neighbor] } else { Winding {} }
     var right = left
@@ -158,27 +138,36 @@ fn find_sides(
     }
 
     right_of.push(right)
-    sides.push(Sides { left: left.is_inside(rule), right: right.is_inside(rule) })
+    coverage.push(Coverage { left: left.is_inside(rule), right: right.is_inside(rule) })
   }
 
-  sides
+  Overlay { edges, arrangement, coverage }
+}
+
+pub fn Overlay.region(self) -> Region {
+  Region { rings: trace_rings(@arrangement.vertices, @borders()) }
+}
+
+// For each segment that has nothing filled on either side, the numbers of the edges along it.
+pub fn Overlay.canceled_edges(self) -> List<List<Int>> {
+  var canceled = List<List<Int>>()
+  for i, filled in @coverage {
+    if not filled.left and not filled.right { canceled.push(@arrangement.segments[i].sources) }
+  }
+
+  canceled
 }
 
 // A segment of an arrangement that has the region on just one side, directed so that's its left.
 type Border { from: Int, to: Int, line: Line, shape: Int? }
 
-fn find_borders(
-  arrangement: Arrangement,
-  edges: [Edge],
-  kept_count: Int,
-  rule: FillRule,
-) -> List<Border> {
+fn Overlay.borders(self) -> List<Border> {
   var borders = List<Border>()
-  for i, sides in find_sides(arrangement, edges, kept_count, rule) {
-    if sides.left == sides.right { continue }
-    segment = arrangement.segments[i]
-    shape = edges[segment.sources[0]].shape
-    if sides.left {
+  for i, filled in @coverage {
+    if filled.left == filled.right { continue }
+    segment = @arrangement.segments[i]
+    shape = @edges[segment.sources[0]].shape
+    if filled.left {
       borders.push(Border { from: segment.low, to: segment.high, line: segment.line, shape })
     } else {
       borders.push(Border {

@@ -4,10 +4,9 @@ import ./geometry { Edge, Point, Vertex }
 import ./joins { Pin, Pins }
 import ./linework { Linework }
 import ./page { Page }
-import ./region { FillRule, Region }
+import ./region { FillRule, Overlay, Region }
 import ./svg/stretch { Stretch }
 import ./svg/transform { Vector }
-import ./sweep
 
 // A pin that's this near its curve is on it, as nearly as a stretch's chords can tell.
 const on_curve = 0.04
@@ -62,20 +61,20 @@ pub fn corner(point: Vector, sheet: Page) -> Point {
 // place.
 pub fn fill(all: [Side], rule: FillRule, shape: Int, sheet: Page) -> (Region, List<Region>) {
   sides = all.filter(side => side.from != side.to)
-  edges = sides.map(side => Edge { ..Edge.between(side.from, side.to), shape })
-  arrangement = sweep.arrange(edges)
+  overlay =
+    Overlay(sides.map(side => Edge { ..Edge.between(side.from, side.to), shape }), rule: rule)
   var slivers = List<Region>()
-  for sources in region.canceled_edges(edges, arrangement, rule) {
+  for sources in overlay.canceled_edges() {
     // Sides that are drawn along one another may truly cancel out.
     lost = sources.first_where(one => {
       same = sources.filter(other => sides[other].drawn.runs_along(sides[one].drawn))
-      rule.fills(same.sum(other => if edges[other].rises() { 1 } else { -1 }))
+      rule.fills(same.sum(other => if overlay.edges[other].rises() { 1 } else { -1 }))
     }) else continue
 
     slivers.push(sliver_along(sides[lost], shape, sheet))
   }
 
-  (Region.of_arranged(edges, arrangement, rule), slivers)
+  (overlay.region(), slivers)
 }
 
 // Its third corner is within 1.12 of the true edge, so it strays no further than a side may.
