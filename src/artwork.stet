@@ -2,12 +2,10 @@
 import printf
 import ./geometry { Length }
 import ./job { BridgeDirection, InvalidJob, Job }
-import ./joins
-import ./linework { Linework }
 import ./nesting { Layers, Nested }
 import ./page { Page, units_per_mm }
 import ./region { Region }
-import ./rounding { Side }
+import ./rounding { Joined }
 import ./specks
 import ./svg/encoding
 import ./svg/picture { Picture, Shape }
@@ -39,17 +37,17 @@ pub fn parse(source: [u8], settings: Settings) -> Job {
   large_island_area = read_area(settings.large_island_area) else job.usual_large_area(bridge_width)
 
   Picture { page: sheet, shapes } = read_picture(source)
-  drawn = Linework(shapes)
-  pins = joins.find(drawn)
+  joined = Joined(shapes, sheet)
   var black = List<Region>(), red = List<Region>(), opening_names = List<Text>()
-  for shape in shapes {
+  for position, shape in shapes {
     match shape.ink {
       :black => {
-        sides = rounding.sides_of(black.size, drawn, pins, sheet)
-        black.push(fill_opening(shape, sides, black.size, sheet))
+        opening = with_area(shape, joined.fill(position, number: opening_names.size))
+        refuse_off_page(shape, opening, sheet)
+        black.push(opening)
         opening_names.push(shape.name)
       }
-      :red => red.push(fill_plainly(shape, red.size, sheet))
+      :red => red.push(with_area(shape, rounding.fill_plainly(shape, red.size, sheet)))
     }
   }
 
@@ -60,7 +58,7 @@ pub fn parse(source: [u8], settings: Settings) -> Job {
     max_bridge_length,
     large_island_area,
     bridge_direction: settings.bridge_direction else :any,
-    open: specks.cut_away(openings.union(), drawn, sheet),
+    open: specks.cut_away(openings.union(), joined.drawn, sheet),
     protected: Region.union(red),
     opening_names,
     page: sheet,
@@ -102,37 +100,23 @@ fn read_picture(source: [u8]) -> Picture {
   Picture(document) catch e { fail refusal(e.name, e.fault.text) }
 }
 
-// This rounds each corner and does no more, which is all that a detail needs.
-fn fill_plainly(shape: Shape, number: Int, sheet: Page) -> Region {
+fn with_area(shape: Shape, take filled: Region) -> Region {
   // No letter or detail is dropped without a word.
   claim if succeeds { not result.is_empty() }
 
-  polygons = shape.outlines.map(outline => outline.map(each => rounding.corner(each.to, sheet)))
-  filled = Region.of_polygons(polygons, shape.rule, number)
-  if filled.is_empty() { fail no_area(shape) }
-  filled
-}
+  if filled.is_empty() {
+    fail refusal(shape.name, "encloses no area; give it some, or remove it")
+  }
 
-fn no_area(shape: Shape) -> InvalidJob {
-  refusal(shape.name, "encloses no area; give it some, or remove it")
+  filled
 }
 
 // The plan takes all that's around the openings for one frame, which it isn't if they cut the
 // sheet's edge.
-fn fill_opening(shape: Shape, sides: [Side], number: Int, sheet: Page) -> Region {
-  claim if succeeds { not result.is_empty() }
-
-  (body, slivers) = rounding.fill(sides, shape.rule, number, sheet)
-
-  // A shape that's no more than a hairline has no area, unless plain rounding leaves some.
-  if body.is_empty() { _ = fill_plainly(shape, number, sheet) }
-  filled = if slivers.is_empty() { body } else { Region.union([body] + slivers) }
-  if filled.is_empty() { fail no_area(shape) }
-  if not filled.rings.all(ring => ring.all(edge => sheet.surrounds(edge.from))) {
+fn refuse_off_page(shape: Shape, opening: Region, sheet: Page) {
+  if not opening.rings.all(ring => ring.all(edge => sheet.surrounds(edge.from))) {
     fail refusal(shape.name, "touches or crosses the page's edge; move it in, or enlarge the page")
   }
-
-  filled
 }
 
 fn refuse_nested(openings: Layers, names: [Text]) {

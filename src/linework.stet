@@ -7,7 +7,7 @@ import ./svg/stretch { Outline, Stretch }
 
 pub type Linework {
   pub readonly outlines: List<Outline>,
-  pub readonly shapes: List<List<Int>>,  // These are the numbers of each shape's outlines.
+  shapes: List<List<Int>>,  // Each of the picture's shapes has a list of its outlines' numbers.
   places: List<Place>,
   tree: bvh.Tree,  // It has a box for each place.
 }
@@ -18,18 +18,18 @@ pub type Place = (Int, Int)
 // An outline that's repeated is kept once, or each copy would be tried against all the others.
 pub fn Linework.new(painted: [Shape]) -> Linework {
   var outlines = List<Outline>()
-  var shapes = List<List<Int>>()
+  var shapes = List.filled(painted.size, List<Int>())
   var by_start = Map<(u64, u64), List<Int>>()
-  for shape in painted {
+  for position, shape in painted {
     if shape.ink is not :black { continue }
-    shapes.push(shape.outlines.map(outline => {
+    shapes[position] = shape.outlines.map(outline => {
       start = outline[0].to
       edit alike = by_start.get_or_insert((start.x.bits(), start.y.bits()), [])
       if alike.first_where(i => outlines[i] == outline) is some(same) { return same }
       alike.push(outlines.size)
       outlines.push(outline)
       outlines.size - 1
-    }))
+    })
   }
 
   var places = List<Place>()
@@ -39,6 +39,11 @@ pub fn Linework.new(painted: [Shape]) -> Linework {
 }
 
 pub fn Linework.at(self, place: Place) -> Stretch { @outlines[place.0][place.1] }
+
+// All the stretches of the shape at this position in the picture.
+pub fn Linework.places_of(self, position: Int) -> List<Place> {
+  @shapes[position].flat_map(i => List.filled_by(@outlines[i].size, at => (i, at)))
+}
 
 // Every stretch within this reach of the given one, and perhaps some others.
 pub fn Linework.near(self, given: Stretch, reach: F64) -> List<Place> {

@@ -4,9 +4,9 @@ import ./svg/transform { Vector }
 
 pub const units_per_mm = 100
 
-pub type Side = Int where 1 <= it <= geometry.max_coordinate
+pub type Dimension = Int where 1 <= it <= geometry.max_coordinate
 
-pub data Page { width: Side, height: Side }
+pub data Page { width: Dimension, height: Dimension }
 
 // A half goes up even if it comes out a hair short, or else two shapes that share a side could be
 // rounded apart.

@@ -5,32 +5,57 @@ import ./joins { Pin, Pins }
 import ./linework { Linework }
 import ./page { Page }
 import ./region { FillRule, Overlay, Region }
+import ./svg/picture { Shape }
 import ./svg/stretch { Stretch }
 import ./svg/transform { Vector }
 
 // A pin that's this near its curve is on it, as nearly as a stretch's chords can tell.
 const on_curve = 0.04
 
-// A side of a polygon. It stands for some or all of a stretch, and `middle` is halfway along that.
-pub data Side { from: Point, to: Point, drawn: Stretch, middle: Vector }
+// An edge of a polygon. It stands for some or all of a stretch, and `middle` is halfway along that.
+type RoundedEdge { from: Point, to: Point, drawn: Stretch, middle: Vector }
 
-pub fn sides_of(shape: Int, drawn: Linework, pins: Pins, sheet: Page) -> List<Side> {
-  var sides = List<Side>()
-  for i in drawn.shapes[shape] {
-    for at, each in drawn.outlines[i] {
-      sides.append(sides_along(each, pins.get((i, at)) else [], sheet))
-    }
-  }
-
-  sides
+// This rounds each corner and does no more, which is all that a detail needs. The region's edges
+// are marked with `number`.
+pub fn fill_plainly(shape: Shape, number: Int, sheet: Page) -> Region {
+  polygons = shape.outlines.map(outline => outline.map(each => corner(each.to, sheet)))
+  Region.of_polygons(polygons, shape.rule, number)
 }
 
-// The sides that follow a stretch through its pins.
-fn sides_along(drawn: Stretch, pins: [Pin], sheet: Page) -> List<Side> {
+// A picture's shapes, with the pins at which the black ones meet.
+pub type Joined { shapes: [Shape], pub readonly drawn: Linework, pins: Pins, sheet: Page }
+
+pub fn Joined.new(shapes: [Shape], sheet: Page) -> Joined {
+  drawn = Linework(shapes)
+  pins = joins.find(drawn)
+  Joined { shapes, drawn, pins, sheet }
+}
+
+// Fills the black shape at this position in the picture, so that it still meets all that it's drawn
+// to meet. Both sides of a thin part may be rounded to one line, which would let the material on
+// either side of it run together, so a sliver is added at each such place.
+pub fn Joined.fill(self, position: Int, number: Int) -> Region {
+  shape = @shapes[position]
+  rounded = @drawn.places_of(position)
+    .flat_map(place => edges_along(@drawn.at(place), @pins.get(place) else [], @sheet))
+    .filter(edge => edge.from != edge.to)
+  edges = rounded.map(edge => Edge { ..Edge.between(edge.from, edge.to), shape: number })
+  overlay = Overlay(edges, rule: shape.rule)
+  body = overlay.region()
+
+  // A shape that's no more than a hairline is left empty, unless plain rounding gives it some area.
+  if body.is_empty() and fill_plainly(shape, number, @sheet).is_empty() { return body }
+
+  slivers = lost_edges(rounded, overlay, shape.rule).map(edge => sliver_along(edge, number, @sheet))
+  if slivers.is_empty() { body } else { Region.union([body] + slivers) }
+}
+
+// The edges that follow a stretch through its pins.
+fn edges_along(drawn: Stretch, pins: [Pin], sheet: Page) -> List<RoundedEdge> {
   ends = [sheet.corner_near(drawn.from), sheet.corner_near(drawn.to)]
   between = pins.filter(pin => not ends.has(sheet.corner_near(pin.point))).sorted_by(pin => pin.t)
 
-  // A pin may be a little to the side of a curve. Halving a long side makes up for that.
+  // A pin may be a little to the side of a curve. Halving a long edge makes up for that.
   heading = drawn.step().normalize_or_zero()
   needs_care = drawn.thirds is not none
     and between.any(pin => heading.cross(pin.point - drawn.at(pin.t)).abs() > on_curve)
@@ -44,7 +69,7 @@ fn sides_along(drawn: Stretch, pins: [Pin], sheet: Page) -> List<Side> {
 
   // Off the page, a curve may bulge a hair out of the range that its ends are in.
   stops.retain(stop => sheet.corner_near(stop.point) is not none)
-  List.filled_by(stops.size - 1, i => Side {
+  List.filled_by(stops.size - 1, i => RoundedEdge {
     from: corner(stops[i].point, sheet),
     to: corner(stops[i + 1].point, sheet),
     drawn,
@@ -52,40 +77,32 @@ fn sides_along(drawn: Stretch, pins: [Pin], sheet: Page) -> List<Side> {
   })
 }
 
-pub fn corner(point: Vector, sheet: Page) -> Point {
+fn corner(point: Vector, sheet: Page) -> Point {
   sheet.corner_near(point) else panic("a shape's corners are in range")
 }
 
-// Both sides of a black hairline may be rounded to one line, which would let the material on either
-// side of it run together. So with what the sides fill, this returns a sliver to cut at each such
-// place.
-pub fn fill(all: [Side], rule: FillRule, shape: Int, sheet: Page) -> (Region, List<Region>) {
-  sides = all.filter(side => side.from != side.to)
-  overlay =
-    Overlay(sides.map(side => Edge { ..Edge.between(side.from, side.to), shape }), rule: rule)
-  var slivers = List<Region>()
-  for sources in overlay.canceled_edges() {
-    // Sides that are drawn along one another may truly cancel out.
-    lost = sources.first_where(one => {
-      same = sources.filter(other => sides[other].drawn.runs_along(sides[one].drawn))
+// An edge from each place where black is drawn, but its rounded edges cancel out.
+fn lost_edges(rounded: [RoundedEdge], overlay: Overlay, rule: FillRule) -> List<RoundedEdge> {
+  overlay.canceled_edges().filter_map(sources => {
+    // Edges that are drawn along one another may truly cancel out.
+    lost = try sources.first_where(one => {
+      same = sources.filter(other => rounded[other].drawn.runs_along(rounded[one].drawn))
       rule.fills(same.sum(other => if overlay.edges[other].rises() { 1 } else { -1 }))
-    }) else continue
+    })
 
-    slivers.push(sliver_along(sides[lost], shape, sheet))
-  }
-
-  (overlay.region(), slivers)
+    rounded[lost]
+  })
 }
 
-// Its third corner is within 1.12 of the true edge, so it strays no further than a side may.
-fn sliver_along(side: Side, shape: Int, sheet: Page) -> Region {
-  line = Edge.between(side.from, side.to).line
-  nearest = side.middle.map(F64.round)
+// Its third corner is within 1.12 of the true edge, so it strays no further than an edge may.
+fn sliver_along(edge: RoundedEdge, number: Int, sheet: Page) -> Region {
+  line = Edge.between(edge.from, edge.to).line
+  nearest = edge.middle.map(F64.round)
   around = List.filled_by(9, i => nearest + vec2(F64(i % 3 - 1), F64(i / 3 - 1)))
   third = around
-      .sorted_by(spot => (spot - side.middle).length())
+      .sorted_by(spot => (spot - edge.middle).length())
       .filter_map(spot => sheet.corner_near(spot))
       .first_where(point => line.side(Vertex.at(point)) != 0)
     else panic("they aren't all in line")
-  Region.of_polygon([side.from, side.to, third], shape)
+  Region.of_polygon([edge.from, edge.to, third], number)
 }

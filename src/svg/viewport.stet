@@ -1,6 +1,6 @@
 // Reads the page's size, and where the drawing's coordinates fall on it.
 import vectors { vec2 }
-import ../page { Page, Side }
+import ../page { Dimension, Page }
 import ./fault { Fault }
 import ./numbers { Measure }
 import ./transform { Transform, Vector }
@@ -17,7 +17,7 @@ pub data Viewport {
 pub fn Viewport.new(root: Element) -> Viewport {
   pixels = vec2(pixels_of(root, "width"), pixels_of(root, "height"))
   units = pixels * units_per_pixel
-  sheet = Page { width: side_of(units.x, "width"), height: side_of(units.y, "height") }
+  sheet = Page { width: dimension_of(units.x, "width"), height: dimension_of(units.y, "height") }
   view_box = root.attributes.get("viewBox") else return Viewport {
     page: sheet,
     to_page: transform.scale(units_per_pixel, units_per_pixel),
@@ -42,8 +42,8 @@ fn pixels_of(root: Element, name: Str) -> F64 {
   fail Fault("the page's {name} is unknown", "give it in mm, cm, in, pt or px")
 }
 
-fn side_of(units: F64, name: Str) -> Side {
-  if page.nearest_unit(units) is some(whole) and Side.of(whole) is some(side) { return side }
+fn dimension_of(units: F64, name: Str) -> Dimension {
+  if page.nearest_unit(units) is some(whole) and Dimension.of(whole) is some(size) { return size }
   fail Fault("the page's {name} is out of range", "make it from 0.01 mm to 100 m")
 }
 
