@@ -3,11 +3,9 @@
 // Both outlines get a corner at each such point, and so still meet once they're rounded. An
 // island's border is a chain of stretches that meet, so it stays closed.
 import ./linework { Linework, Place }
-import ./svg/stretch { Stretch, foot_on, tolerance }
+import ./svg/stretch { Stretch, foot_on }
 import ./svg/transform { Vector }
-
-// Stretches that come this near are taken to meet, since a file's own numbers are rounded too.
-const touching = 0.5
+import ./tolerance { clear_gap, plain_overshoot, steep_sine, touching }
 
 // A point that a stretch's polygon has to pass through, and how far along the stretch that is.
 pub data Pin { t: F64, point: Vector }
@@ -111,8 +109,7 @@ fn offsets(ends: Stretch, line: Stretch) -> (F64, F64) {
 
 fn is_clear_of(ends: Stretch, line: Stretch) -> Bool {
   (start, end) = offsets(ends, line)
-  reach = 2.0 * tolerance + touching
-  min(start, end) > reach or max(start, end) < -reach
+  min(start, end) > clear_gap or max(start, end) < -clear_gap
 }
 
 fn straddles(ends: Stretch, line: Stretch, margin: F64) -> Bool {
@@ -126,9 +123,8 @@ fn crossing(a: Stretch, b: Stretch) -> Vector? {
   a.at(start / (start - end))
 }
 
-// Each polygon keeps within 2 of its stretch, so these two will cross with no pin. At a shallow
-// angle they would too, but might draw a corner of material out into a hairline.
+// Whether their polygons will cross cleanly with no pin.
 fn cross_plainly(a: Stretch, b: Stretch) -> Bool {
-  is_steep = a.step().cross(b.step()).abs() > 0.25 * a.step().length() * b.step().length()
-  is_steep and straddles(a, b, 4.0) and straddles(b, a, 4.0)
+  is_steep = a.step().cross(b.step()).abs() > steep_sine * a.step().length() * b.step().length()
+  is_steep and straddles(a, b, plain_overshoot) and straddles(b, a, plain_overshoot)
 }

@@ -4,6 +4,7 @@ import extra/space
 import extra/space/bvh
 import ./svg/picture { Shape }
 import ./svg/stretch { Outline, Stretch }
+import ./tolerance
 
 pub type Linework {
   pub readonly outlines: List<Outline>,
@@ -54,5 +55,5 @@ pub fn Linework.near(self, given: Stretch, reach: F64) -> List<Place> {
 
 fn box_around(drawn: Stretch) -> space.Bounds<F64> {
   space.Bounds.from_points([Vec3.of(drawn.from, 0.0), Vec3.of(drawn.to, 0.0)])
-    .expand(stretch.tolerance)
+    .expand(tolerance.bulge)
 }

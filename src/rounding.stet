@@ -8,9 +8,7 @@ import ./region { FillRule, Overlay, Region }
 import ./svg/picture { Shape }
 import ./svg/stretch { Stretch }
 import ./svg/transform { Vector }
-
-// A pin that's this near its curve is on it, as nearly as a stretch's chords can tell.
-const on_curve = 0.04
+import ./tolerance { max_share, on_curve }
 
 // An edge of a polygon. It stands for some or all of a stretch, and `middle` is halfway along that.
 type RoundedEdge { from: Point, to: Point, drawn: Stretch, middle: Vector }
@@ -62,7 +60,7 @@ fn edges_along(drawn: Stretch, pins: [Pin], sheet: Page) -> List<RoundedEdge> {
   var stops: List<Pin> = [Pin { t: 0.0, point: drawn.from }], reached = 0.0
   for next in between + [Pin { t: 1.0, point: drawn.to }] {
     t = (reached + next.t) / 2.0
-    if needs_care and next.t - reached > 0.5 { stops.push(Pin { t, point: drawn.at(t) }) }
+    if needs_care and next.t - reached > max_share { stops.push(Pin { t, point: drawn.at(t) }) }
     stops.push(next)
     reached = next.t
   }
@@ -94,7 +92,7 @@ fn lost_edges(rounded: [RoundedEdge], overlay: Overlay, rule: FillRule) -> List<
   })
 }
 
-// Its third corner is within 1.12 of the true edge, so it strays no further than an edge may.
+// A triangle on the edge, whose third corner is as near as it can be to the middle of what's drawn.
 fn sliver_along(edge: RoundedEdge, number: Int, sheet: Page) -> Region {
   line = Edge.between(edge.from, edge.to).line
   nearest = edge.middle.map(F64.round)

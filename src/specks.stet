@@ -9,14 +9,7 @@ import ./region { Region }
 import ./stencil
 import ./svg/stretch { Stretch, foot_on }
 import ./svg/transform { Vector }
-
-// Rounding moves an edge by up to 1.75, so material that wasn't drawn is all this near a true edge.
-const always_thin = 1.8
-
-// A box that reaches this far beside an edge, and this far past its ends, stays under 2 from it. So
-// it can't cover the middle of material that's 0.04 mm thick.
-const band_side = 1.9
-const band_end = 0.45
+import ./tolerance { always_thin, band_end, band_side, broad_depth }
 
 pub fn cut_away(take open: Region, drawn: Linework, sheet: Page) -> Region {
   var islands = Map<Int, List<Int>>(), thin = Set<Int>()
@@ -48,7 +41,7 @@ fn is_broad(border: [Edge], sheet: Page) -> Bool {
     length += (to - from).length()
   }
 
-  area.abs() > 4.0 * band_side * length
+  area.abs() > broad_depth * length
 }
 
 type Convex = List<Vector>

@@ -3,7 +3,8 @@
 import math { pi, tau }
 import vectors { vec2 }
 import ../geometry
-import ./stretch { Outline, Oval, Stretch, is_straight, tolerance }
+import ../tolerance
+import ./stretch { Outline, Oval, Stretch, is_straight }
 import ./transform { Transform, Vector }
 
 // A curve that gets this far is out of range on any page, so there's no use in following it.
@@ -60,7 +61,7 @@ fn Pen.follow(
 ) {
   var from = 0.0
   for to in turns.filter(t => 0.0 < t < 1.0).sorted_by(t => t) + [1.0] {
-    needed = (to - from) * (max(bend(from), bend(to)) / (8.0 * tolerance)).sqrt()
+    needed = (to - from) * (max(bend(from), bend(to)) / (8.0 * tolerance.bulge)).sqrt()
     steps = max(1, needed.ceil().to_int() else fail TooFar {})
     third = (to - from) / F64(steps) / 3.0
     for step in 1..=steps {

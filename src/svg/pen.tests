@@ -27,7 +27,7 @@ test "a cubic stays within the tolerance at any scale" (controls: [(i8, i8); 4],
   for i in 0..=97 {
     t = F64(i) / 97.0
     (a, b, c) = (p.mix(q, t), q.mix(r, t), r.mix(s, t))
-    expect distance_to(pen.corners(), a.mix(b, t).mix(b.mix(c, t), t) * factor) <= tolerance
+    expect distance_to(pen.corners(), a.mix(b, t).mix(b.mix(c, t), t) * factor) <= tolerance.bulge
   }
 }
 
@@ -45,7 +45,8 @@ test "radii that are too small grow, and a stretched arc stays within the tolera
   pen.arc(Arc { radii: vec2(0.1, 0.1), degrees: 30.0, chord: vec2(-2.0, 0.0) })
   for i in 0..=500 {
     angle = pi * F64(i) / 500.0
-    expect distance_to(pen.corners(), vec2(9000.0 * angle.cos(), 70.0 * angle.sin())) <= tolerance
+    expect distance_to(pen.corners(), vec2(9000.0 * angle.cos(), 70.0 * angle.sin()))
+      <= tolerance.bulge
   }
 }
 

@@ -1,12 +1,6 @@
 // A short part of an outline as it's drawn, on the page, in hundredths of a mm.
+import ../tolerance { chords_per_stretch, noise }
 import ./transform { Vector }
-
-// How far a stretch may stray from the straight line between its ends. Rounding a corner adds up to
-// 0.71, and printing 0.08, which keeps the cut within 2 hundredths of the artwork.
-pub const tolerance = 1.0
-
-// Points that are this near a line are taken to be on it.
-const noise = 0.001
 
 // A curved one also has the points that are one and two thirds of the way along it.
 pub data Stretch { from: Vector, to: Vector, thirds: (Vector, Vector)? = none, oval: Oval? = none }
@@ -23,21 +17,18 @@ pub fn Stretch.points(self) -> List<Vector> {
   if @thirds is some((first, second)) { [@from, first, second, @to] } else { [@from, @to] }
 }
 
-// This follows the cubic through its points, from t = 0 to t = 1, which is within 0.02 of any arc.
+// This follows the cubic through its points, from t = 0 to t = 1.
 pub fn Stretch.at(self, t: F64) -> Vector {
   (first, second) = @thirds else return @from.mix(@to, t)
   bulge = (first - @from.mix(@to, 1.0 / 3.0)).mix(second - @from.mix(@to, 2.0 / 3.0), 3.0 * t - 1.0)
   @from.mix(@to, t) + bulge * (4.5 * t * (1.0 - t))
 }
 
-// Over this many equal steps, a curved stretch is within 0.02 of straight lines.
-const fine_steps = 8
-
 pub fn Stretch.chords(self) -> List<Stretch> {
   if @thirds is none { return [self] }
-  List.filled_by(fine_steps, i => Stretch {
-    from: @at(F64(i) / F64(fine_steps)),
-    to: @at(F64(i + 1) / F64(fine_steps)),
+  List.filled_by(chords_per_stretch, i => Stretch {
+    from: @at(F64(i) / F64(chords_per_stretch)),
+    to: @at(F64(i + 1) / F64(chords_per_stretch)),
   })
 }
 
