@@ -4,51 +4,17 @@ import ../region { FillRule }
 import ./fault { Fault }
 import ./outline { Figure }
 import ./pen { Pen, TooFar }
+import ./role { Role }
 import ./stretch { Outline }
 import ./style { Declared, Ink, Style }
 import ./transform { Transform }
 import ./viewport { Viewport }
 import ./xml { Document, Element }
 
-const svg_namespace = "http://www.w3.org/2000/svg"
-const html_namespace = "http://www.w3.org/1999/xhtml"
-
 // All its corners are in range of the page.
 pub data Shape { name: Text, ink: Ink, rule: FillRule, outlines: List<Outline> }
 pub data Picture { page: Page, shapes: List<Shape> }
 pub data Refusal { name: Text, fault: Fault }
-
-type Kind =
-  | group
-  | shape(Figure)
-  | line
-  | text
-  | use
-  | unseen
-  | style_sheet
-  | moving
-  | embedded  // It shows something that isn't SVG.
-  | wrapper   // It shows only what's in it, but by rules of its own.
-  | unknown
-
-fn kind_of(tag: Str) -> Kind {
-  if Figure.from_name(tag) is some(figure) { return :shape(figure) }
-  match tag {
-    "g" | "a" => :group
-    "line" => :line
-    "text" | "flowRoot" => :text
-    "use" => :use
-    "title" | "desc" | "metadata" | "defs" | "symbol" | "view" | "cursor" => :unseen
-    "clipPath" | "mask" | "filter" | "marker" | "font" | "font-face" | "color-profile" => :unseen
-    "pattern" | "linearGradient" | "radialGradient" => :unseen
-    "style" => :style_sheet
-    "script" | "set" | "discard" | "animate" => :moving
-    "animateColor" | "animateMotion" | "animateTransform" => :moving
-    "image" | "foreignObject" => :embedded
-    "svg" | "switch" | "tspan" | "textPath" => :wrapper
-    else => :unknown
-  }
-}
 
 // What an element passes on to those inside it.
 type Context {
@@ -58,28 +24,22 @@ type Context {
   obstacle: Refusal? = none,  // This only counts if one of them paints.
 }
 
-type Walk {
-  elements: [Element],
-  origins: List<Origin>,
-  names: List<Text>,
-  viewport: Viewport,
-  shapes: List<Shape> = [],
-}
+type Walk { elements: [Element], roles: [Role], viewport: Viewport, shapes: List<Shape> = [] }
 
 pub fn Picture.new(document: Document) -> Picture {
   elements = document.elements
-  origins = origins_of(elements)
-  names = names_of(elements, origins)
-  if elements[0].tag != "svg" or origins[0] is not :svg {
+  roles = role.find_all(elements)
+  page_name = roles[0].name
+  if roles[0].kind is not :page {
     fail Refusal {
-      name: names[0],
+      name: page_name,
       fault: Fault("isn't an SVG page", "save the artwork as plain SVG"),
     }
   }
 
-  refuse_rules(document, origins, names)
-  viewport = Viewport(elements[0]) catch fault { fail Refusal { name: names[0], fault } }
-  var walk = Walk { elements, origins, names, viewport }, contexts = List<Context?>()
+  refuse_rules(document, roles)
+  viewport = Viewport(elements[0]) catch fault { fail Refusal { name: page_name, fault } }
+  var walk = Walk { elements, roles, viewport }, contexts = List<Context?>()
   outermost = Context { to_page: viewport.to_page }
   for i, element in elements {
     outer: Context? = if element.parent is some(parent) { contexts[parent] } else { outermost }
@@ -89,76 +49,24 @@ pub fn Picture.new(document: Document) -> Picture {
   Picture { page: viewport.page, shapes: walk.shapes }
 }
 
-// A stray would be one of SVG's elements, but is in no namespace though the page is in one. Some
-// viewers draw it, and others don't.
-type Origin = svg | stray | editor
-
-fn origins_of(elements: [Element]) -> List<Origin> {
-  var origins = List<Origin>()
-  for element in elements {
-    is_in_data = element.parent is some(parent)
-      and (origins[parent] is :editor or elements[parent].tag == "metadata")
-    origins.push(match element.namespace {
-      // A file that's written by hand may name no namespace at all.
-      "" if elements[0].namespace.is_empty() => :svg
-      "" if kind_of(element.tag) is not :unknown and not is_in_data => :stray
-      else => if element.namespace == svg_namespace { :svg } else { :editor }
-    })
-  }
-
-  origins
-}
-
-fn names_of(elements: [Element], origins: [Origin]) -> List<Text> {
-  var names = List<Text>(), counts = Map<(Origin, Text), Int>()
-  for i, element in elements {
-    // Whoever looks for a stray counts SVG's elements too.
-    if origins[i] is :svg { counts.increment((:stray, element.tag)) }
-    edit count = counts.get_or_insert((origins[i], element.tag), 0)
-    count += 1
-    id = element.attributes.get("id") else ""
-    names.push(if id.is_empty() { "{element.tag} {count}" } else { id })
-  }
-
-  names
-}
-
 // Style sheets, scripts and animations can change any element, even from where nothing is drawn.
-fn refuse_rules(document: Document, origins: [Origin], names: [Text]) {
-  style_sheet =
-    Fault("is a style sheet", "remove it, and give each shape its own attributes or style")
+fn refuse_rules(document: Document, roles: [Role]) {
   if document.instructions.has("xml-stylesheet") {
-    fail Refusal { name: "xml-stylesheet", fault: style_sheet }
+    fail Refusal { name: "xml-stylesheet", fault: role.style_sheet() }
   }
 
-  for i, element in document.elements {
-    kind = kind_of(element.tag)
-    may_be_obeyed = match origins[i] {
-      :svg => true
-      :stray => kind is :style_sheet
-      :editor => element.namespace == html_namespace
-    }
-
-    if not may_be_obeyed { continue }
-    relation = (element.attributes.get("rel") else "").lower_ascii()
-    if kind is :style_sheet or (element.tag == "link" and relation.contains("stylesheet")) {
-      fail Refusal { name: names[i], fault: style_sheet }
-    }
-
-    if kind is :moving
-        or element.attributes.any((name, _) => name.starts_with("on") and not name.has(':')) {
-      fail Refusal { name: names[i], fault: Fault("runs a script or an animation", "remove that") }
-    }
+  for each in roles {
+    if each.rule is some(fault) { fail Refusal { name: each.name, fault } }
   }
 }
 
-fn Walk.refusal(self, at: Int, fault: Fault) -> Refusal { Refusal { name: @names[at], fault } }
+fn Walk.refusal(self, at: Int, fault: Fault) -> Refusal { Refusal { name: @roles[at].name, fault } }
 
 // Takes what the element itself paints. There's no context where nothing can show.
 fn Walk.visit(edit self, at: Int, around: Context?) -> Context? {
   outer = try around
-  kind = if at == 0 { Kind.group } else { kind_of(@elements[at].tag) }
-  if kind is :unseen | :moving or @origins[at] is :editor { return none }
+  kind = @roles[at].kind
+  if kind is :unseen | :moving { return none }
   own = Declared(@elements[at])
   if own.hides_all() { return none }
   context = @enter(at, own, outer)
@@ -166,9 +74,9 @@ fn Walk.visit(edit self, at: Int, around: Context?) -> Context? {
   if is_visible and own.has_filter() { fail Fault("has a filter", "remove the filter") }
   if kind is :text or context.in_text is not none { return @visit_text(at, context) }
   match kind {
-    :group => return context
-    :wrapper if @origins[at] is :stray => return context
+    :page | :group => return context
     :shape(figure) => if is_visible { @paint(at, figure, own, context) }
+    :stray_shape(figure) => if is_visible { @refuse_if_shown(at, figure, context) }
     :line => if is_visible { refuse_lines(context.style, takes_markers: true) }
     :use => if is_visible or @may_show_itself(at) {
       fail Fault("is a copy of another element", "unlink it, or remove it")
@@ -202,11 +110,7 @@ fn Walk.enter(self, at: Int, own: Declared, outer: Context) -> Context {
     context.obstacle = @refusal(at, found)
   }
 
-  if @origins[at] is :stray {
-    advice = "give it xmlns=\"{svg_namespace}\", or remove it"
-    context.obstacle = @refusal(at, Fault("is in no namespace", advice))
-  }
-
+  if @roles[at].obstacle is some(found) { context.obstacle = @refusal(at, found) }
   context
 }
 
@@ -270,11 +174,22 @@ fn refuse_lines(style: Style, takes_markers: Bool) {
   }
 }
 
+// Whether the shape's inside is painted. It fails if anything else about the shape is.
+fn is_filled(figure: Figure, style: Style) -> Bool {
+  refuse_lines(style, takes_markers: figure is :path | :polygon | :polyline)
+  style.has_fill()
+}
+
+// Unlike a shape that's to be cut, one with no outline isn't refused for having no area.
+fn Walk.refuse_if_shown(self, at: Int, figure: Figure, context: Context) {
+  if not is_filled(figure, context.style) { return }
+  if @trace(@elements[at], figure, context.to_page).is_empty() { return }
+  fail context.obstacle else panic("a shape that's never cut has an obstacle")
+}
+
 fn Walk.paint(edit self, at: Int, figure: Figure, own: Declared, context: Context) {
   (element, style) = (@elements[at], context.style)
-  refuse_lines(style, takes_markers: figure is :path | :polygon | :polyline)
-  if not style.has_fill() { return }
-  if @origins[at] is :stray and @trace(element, figure, context.to_page).is_empty() { return }
+  if not is_filled(figure, style) { return }
   if context.obstacle is some(refusal) { fail refusal }
   ink = style.ink()
   outlines = @trace(element, figure, context.to_page)
@@ -285,7 +200,7 @@ fn Walk.paint(edit self, at: Int, figure: Figure, own: Declared, context: Contex
     if @trace(styled, figure, context.to_page) != outlines { fail fault.reset(undone.join(", ")) }
   }
 
-  @shapes.push(Shape { name: @names[at], ink, rule: style.fill_rule, outlines })
+  @shapes.push(Shape { name: @roles[at].name, ink, rule: style.fill_rule, outlines })
 }
 
 fn Walk.trace(self, element: Element, figure: Figure, to_page: Transform) -> List<Outline> {

@@ -1,3 +1,5 @@
+import ./role { html_namespace, svg_namespace }
+
 const box = "width='9' height='9'"
 
 // The names of the shapes that are read, or of the element that's refused.
