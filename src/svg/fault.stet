@@ -7,7 +7,3 @@ pub fn Fault.new(problem: Str, advice: Str) -> Fault { Fault { text: "{problem};
 pub fn broken(attribute: Str, expected: Str) -> Fault {
   Fault("its {attribute} can't be read", "give {expected}")
 }
-
-pub fn reset(property: Str) -> Fault {
-  Fault("its style resets {property}", "remove that, and whatever it's meant to undo")
-}

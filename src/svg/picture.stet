@@ -2,8 +2,10 @@
 import ../page { Page }
 import ../region { FillRule }
 import ./fault { Fault }
+import ./obstacle
 import ./outline { Figure }
 import ./pen { Pen, TooFar }
+import ./reset
 import ./role { Role }
 import ./stretch { Outline }
 import ./style { Declared, Ink, Style }
@@ -87,6 +89,8 @@ fn Walk.visit(edit self, at: Int, around: Context?) -> Context? {
         "replace it with plain shapes, or remove it",
       )
       if is_visible { fail fault }
+
+      // What's inside may still show. This fault then wins, since mending any other wouldn't help.
       return Context { ..context, obstacle: @refusal(at, fault) }
     }
   }
@@ -94,51 +98,23 @@ fn Walk.visit(edit self, at: Int, around: Context?) -> Context? {
   none
 }
 
+// Of several obstacles around a shape, the innermost element's is the one that's named.
 fn Walk.enter(self, at: Int, own: Declared, outer: Context) -> Context {
   element = @elements[at]
-  var context = Context { ..outer, style: outer.style.changed_by(own) }
-  if element.attributes.get("transform") is some(text) {
-    inner = transform.parse(text)
-      else fail fault.broken("transform", "a list such as translate(5 8) scale(2)")
-    context.to_page = outer.to_page.after(inner)
-    if own.undoes("transform") and inner.moves_anything() {
-      context.obstacle = @refusal(at, fault.reset("transform"))
-    }
+  style = outer.style.changed_by(own)
+  inner = transform_of(element)
+  found = obstacle.find(element, @roles[at], own, outer.style, inner)
+  Context {
+    style,
+    to_page: if inner is some(given) { outer.to_page.after(given) } else { outer.to_page },
+    in_text: outer.in_text,
+    obstacle: found.map(fault => @refusal(at, fault)) else outer.obstacle,
   }
-
-  if find_obstacle(element, own, outer.style) is some(found) {
-    context.obstacle = @refusal(at, found)
-  }
-
-  if @roles[at].obstacle is some(found) { context.obstacle = @refusal(at, found) }
-  context
 }
 
-fn find_obstacle(element: Element, own: Declared, inherited: Style) -> Fault? {
-  if own.effect_on(element) is some(property) {
-    return Fault(
-      "its {property} could change the picture",
-      "remove that, and draw the result as plain shapes",
-    )
-  }
-
-  if own.undoes_paint(inherited) { return fault.reset("all") }
-  for side in ["width", "height"] {
-    if element.parent is none and own.undoes(side) { return fault.reset(side) }
-  }
-
-  for condition in ["requiredFeatures", "requiredExtensions", "systemLanguage"] {
-    if element.attributes.has(condition) {
-      return Fault("only some viewers show it", "remove its {condition}")
-    }
-  }
-
-  // SVG 1.1 ignores this, but browsers obey it.
-  if element.parent is none and element.attributes.has("transform") {
-    return Fault("the page has a transform", "move that to a group")
-  }
-
-  none
+fn transform_of(element: Element) -> Transform? {
+  transform.parse(try element.attributes.get("transform"))
+    else fail fault.broken("transform", "a list such as translate(5 8) scale(2)")
 }
 
 fn Walk.visit_text(self, at: Int, context: Context) -> Context {
@@ -193,11 +169,9 @@ fn Walk.paint(edit self, at: Int, figure: Figure, own: Declared, context: Contex
   if context.obstacle is some(refusal) { fail refusal }
   ink = style.ink()
   outlines = @trace(element, figure, context.to_page)
-  undone = element.attributes.keys().filter(name => own.undoes(name))
-  if not undone.is_empty() {
-    var styled = copy element
-    styled.attributes.retain((name, _) => not undone.has(name))
-    if @trace(styled, figure, context.to_page) != outlines { fail fault.reset(undone.join(", ")) }
+  if reset.of_geometry(own, element, outlines, styled => @trace(styled, figure, context.to_page))
+      is some(fault) {
+    fail fault
   }
 
   @shapes.push(Shape { name: @roles[at].name, ink, rule: style.fill_rule, outlines })

@@ -190,6 +190,28 @@ test "a reset that changes nothing is accepted" {
   expect outcome("<rect {box} fill='red' style='all:initial;display:none'/>") == ""
 }
 
+// The refusal, up to its advice.
+fn problem_with(content: Str) -> Text {
+  document = xml.parse("<svg xmlns='{svg_namespace}' {box}>{content}</svg>")
+  _ = Picture(document) catch Refusal(refusal) {
+    return "{refusal.name}: {refusal.fault.text.cut(';').0}"
+  }
+
+  "accepted"
+}
+
+test "an element's obstacles have an order, and win over those around it" {
+  (attributes, problem) = each(
+    ("xmlns='' fill='red' style='all:unset;mask:url(#m)'", "is in no namespace"),
+    ("fill='red' style='all:unset;mask:url(#m)'", "its mask could change the picture"),
+    ("fill='red' style='all:unset' systemLanguage='fr'", "its style resets all"),
+    ("style='transform:none' systemLanguage='fr'", "only some viewers show it"),
+    ("style='transform:none'", "its style resets transform"),
+  )
+  shape = "<{triangle} id='x' transform='scale(2)' {attributes}/>"
+  expect problem_with("<g clip-path='url(#c)'>{shape}</g>") == "x: {problem}"
+}
+
 test "groups may nest to any depth" {
   expect outcome("{"<g>".repeat(20_000)}<rect/>{"</g>".repeat(20_000)}") == "rect 1"
 }

@@ -5,7 +5,7 @@ import ./fault { Fault }
 import ./numbers { Measure }
 import ./xml { Element }
 
-fn names(text: Str) -> Set<Text> { Set.of(text.words().map(word => "{word}")) }
+pub fn names(text: Str) -> Set<Text> { Set.of(text.words().map(word => "{word}")) }
 
 // The properties that matter here, and that an attribute can set.
 const attribute_properties = names("""
@@ -14,17 +14,11 @@ const attribute_properties = names("""
   """)
 
 // These would change the picture in ways that aren't worked out here.
-const effects = names("""
+pub const effects = names("""
   clip-path mask mask-image mask-border mask-border-source mask-box-image filter backdrop-filter
   mix-blend-mode box-reflect transform translate rotate scale offset offset-path zoom all
   x y width height cx cy r rx ry d
   """)
-
-const page_effects = names("clip background background-color background-image")
-const transform_effects = names("transform-origin transform-box")
-
-// These add no effect, but may undo an attribute's.
-const resets = names("none normal auto transparent initial unset")
 
 const displays = names("""
   inline block list-item run-in compact marker table inline-table table-row-group table-row
@@ -34,7 +28,7 @@ const displays = names("""
 
 // The properties that one element sets, in lower case.
 pub type Declared {
-  values: Map<Text, Text>,
+  pub readonly values: Map<Text, Text>,
   is_overruled: Bool = false,  // This says that `all` undid some of `attribute_properties`.
 }
 
@@ -110,32 +104,6 @@ fn Declared.is_clear(self, opacity: Str) -> Bool? {
 }
 
 pub fn Declared.has_filter(self) -> Bool { (@get("filter") else "none") != "none" }
-
-// The first property that does more to the element than to paint it.
-pub fn Declared.effect_on(self, element: Element) -> Text? {
-  for name, value in @values {
-    moves_transform = transform_effects.has(name)
-      and element.attributes.has("transform")
-      and value is not ("0 0" | "0px 0px" | "view-box")
-    applies = moves_transform
-      or effects.has(name.trim_prefix("-webkit-"))
-      or (page_effects.has(name) and element.parent is none)
-
-    // SVG's usual origin is 0 0, but CSS's initial one is the center.
-    is_centered = name == "transform-origin" and value is "initial" | "unset"
-    if applies and (is_centered or not resets.has(value)) { return name }
-  }
-
-  none
-}
-
-// Whether the style undoes the transform or geometry attribute of this name.
-pub fn Declared.undoes(self, attribute: Str) -> Bool {
-  if not effects.has(attribute) { return false }
-  @values.any((name, value) => {
-    resets.has(value) and (name == "all" or name.trim_prefix("-webkit-") == attribute)
-  })
-}
 
 // Whether `all` undoes any paint that the element sets or would inherit.
 pub fn Declared.undoes_paint(self, inherited: Style) -> Bool {

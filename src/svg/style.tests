@@ -74,19 +74,6 @@ test "each marker is inherited by itself" {
   expect not style_of(["marker-end='url(#a)'", "style='marker:none'"]).has_marker()
 }
 
-fn effect_of(attributes: Str) -> Text? {
-  element = element_with(attributes)
-  Declared(element).effect_on(element)
-}
-
-test "an effect counts only where it's applied" {
-  expect effect_of("clip-path='url(#a)'") == "clip-path"
-  expect effect_of("style='transform:scale(2)'") == "transform"
-  expect effect_of("transform='scale(2)' transform-origin='center'") == "transform-origin"
-  expect effect_of("x='1' transform-origin='center' mask='url(#a)' style='mask:none'") is none
-  expect effect_of("style='mix-blend-mode:normal;enable-background:new;isolation:isolate'") is none
-}
-
 test "a value that can't be read is refused" {
   attributes = each(
     "fill-rule='odd'",
