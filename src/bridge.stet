@@ -16,6 +16,9 @@ pub data Bridge {
   outline: Ring,  // This is the material that it adds. Its ends follow the walls that it meets.
 }
 
+// A bridge, and the island that it was placed to hold.
+pub data Placed { bridge: Bridge, island: Size, is_second: Bool = false }
+
 // Lower is better. Of two bridges that are as short, the one with more room is further from a
 // corner.
 pub fn Bridge.rank(self) -> (Int, Int) { (@length, -@room) }

@@ -1,10 +1,11 @@
 // Describes a plan as JSON, with nothing rounded.
 import json { Json }
+import ./bridge { Placed }
 import ./corridor { Direction }
 import ./fraction { Fraction }
 import ./geometry { Edge, Vertex }
 import ./job { Job }
-import ./plan { Placed, Plan, Status }
+import ./plan { Plan, Status }
 
 // A whole number is written as a number, and any other as a string, such as "7/3".
 type Number = whole(Int) | fraction(Text)

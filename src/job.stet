@@ -1,6 +1,5 @@
 // Reads what the sign maker asks for.
 import json { Json }
-import ./corridor { Direction }
 import ./geometry { Length, Point }
 import ./nesting { Layers, Nested }
 import ./page { Page }
@@ -41,12 +40,6 @@ pub data Job {
   protected: Region,
   opening_names: List<Text>,  // They're indexed by the `shape` of an edge of `open`.
   page: Page? = none,         // Only artwork has one.
-}
-
-pub table runs_against(direction: Direction, chosen: BridgeDirection) -> Bool {
-  :horizontal | :vertical   => true
-  :vertical   | :horizontal => true
-  _           | _           => false
 }
 
 pub fn Job.opening_around(self, island: Island) -> Str {

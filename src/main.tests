@@ -576,7 +576,7 @@ fn directed_o(direction: Str) -> Text {
     """
 }
 
-test "a bridge runs in the chosen direction, though one the other way is shorter" with scenarios {
+test "a bridge runs in the chosen direction, though one against it is shorter" with scenarios {
   expected = """
     Cutting outlines
       (0, 0) (8, 0) (8, 6) (3, 6) (3, 23) (15, 23) (15, 6) (10, 6) (10, 0) (20, 0) (20, 30) (0, 30)
@@ -692,7 +692,7 @@ test "a second bridge runs in the chosen direction too" with scenarios {
   })
 }
 
-test "a second bridge isn't turned to be further from the first" with scenarios {
+test "a second bridge doesn't run against the direction to be better spaced" with scenarios {
   letter_d = """
     \{"bridge_direction": "vertical", "bridge_width": 2, "large_island_area": 200,
       "openings": [\{"name": "D", "outline": [[0,1],[6,1],[6,0],[21,0],[21,30],[0,30]],

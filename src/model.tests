@@ -1,10 +1,11 @@
 // Compares the planner with a slow model, on stencils that are drawn on a small grid of squares.
 import random
 import ./bounds { Bounds }
+import ./bridge { Placed }
 import ./fraction { Fraction }
 import ./geometry { Edge }
 import ./job { BridgeDirection, Job }
-import ./plan { Placed, Plan }
+import ./plan { Plan }
 import ./region { Region }
 import ./shapes { box }
 

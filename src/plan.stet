@@ -1,18 +1,16 @@
 // Turns a job into bridges and revised outlines.
-import ./bridge { Bridge }
+import ./bridge { Bridge, Placed }
+import ./candidate { Candidate, find_candidates, has_right_size, has_room, links_of }
 import ./contact
 import ./corridor { Corridor, Direction }
 import ./fraction { Fraction }
-import ./job { Job, runs_against }
+import ./job { Job }
 import ./load
 import ./region { Region, Ring }
 import ./spacing { Spacing }
 import ./spans { Span }
 import ./stencil { Island, Stencil, frame, frees_only }
-import ./support { Link, Support, Tie }
-
-// A bridge, and the island that it was placed to hold.
-pub data Placed { bridge: Bridge, island: Size, is_second: Bool = false }
+import ./support { Support, Tie }
 
 pub type Status = supported | no_second_bridge | unsupported
 
@@ -28,9 +26,6 @@ pub type Plan {
   lacking_second: Set<Int>,  // These are the large islands that are held at one spot.
 }
 
-// A corridor, and the best bridge across it.
-type Candidate { corridor: Corridor, bridge: Bridge }
-
 // The piece has a bridge to the frame, or to an island that's held and is one step nearer the
 // frame.
 spec fn is_bridged(bridges: [Placed], supports: [Support], piece: Int) -> Bool {
@@ -42,16 +37,6 @@ spec fn is_bridged(bridges: [Placed], supports: [Support], piece: Int) -> Bool {
 spec fn survives_tear(bridges: [Placed], supports: [Support], island: Int) -> Bool {
   any placed in bridges {
     placed.is_second and support.backs_up(supports, placed.bridge.pieces, island)
-  }
-}
-
-spec fn has_right_size(job: Job, placed: Bridge) -> Bool {
-  placed.band.high - placed.band.low == job.bridge_width and placed.length <= job.max_bridge_length
-}
-
-spec fn has_room(job: Job, across: Corridor) -> Bool {
-  any band: Span {
-    band.high - band.low == job.bridge_width and bridge.fits(across, band, job.max_bridge_length)
   }
 }
 
@@ -198,57 +183,6 @@ pub fn Plan.unsupported_outlines(self) -> List<Ring> {
   outlines
 }
 
-spec fn is_offered(job: Job, across: Corridor, candidates: [Candidate]) -> Bool {
-  not has_room(job, across) or any candidate in candidates {
-    candidate.bridge.pieces == (across.left_piece, across.right_piece)
-      and candidate.bridge.direction == across.direction
-  }
-}
-
-// The best come first. Those that run against the chosen direction come last, so they tie only what
-// no others can.
-fn find_candidates(job: Job, stencil: Stencil) -> List<Candidate> {
-  claim every candidate in result { has_right_size(job, candidate.bridge) }
-  claim every direction: Direction {
-    every across in corridor.find(stencil, job.protected, direction) {
-      is_offered(job, across, result)
-    }
-  }
-
-  claim every i, candidate in result {
-    every earlier in 0..i {
-      if is_crosswise(job, result[earlier].bridge) { is_crosswise(job, candidate.bridge) }
-    }
-  }
-
-  horizontal = candidates_in(job, corridor.find(stencil, job.protected, :horizontal))
-  vertical = candidates_in(job, corridor.find(stencil, job.protected, :vertical))
-  (horizontal + vertical).sorted_by(
-    candidate => (is_crosswise(job, candidate.bridge), candidate.bridge.rank())
-  )
-}
-
-fn is_crosswise(job: Job, placed: Bridge) -> Bool {
-  runs_against(placed.direction, job.bridge_direction)
-}
-
-fn candidates_in(job: Job, take corridors: List<Corridor>) -> List<Candidate> {
-  claim every candidate in result { has_right_size(job, candidate.bridge) }
-  claim every across in old corridors { is_offered(job, across, result) }
-
-  var candidates = List<Candidate>()
-  for across in take corridors {
-    best = bridge.shortest(across, job.bridge_width, job.max_bridge_length) else continue
-    candidates.push(Candidate { corridor: across, bridge: best })
-  }
-
-  candidates
-}
-
-fn links_of(candidates: [Candidate]) -> List<Link> {
-  candidates.map(candidate => candidate.bridge.pieces)
-}
-
 spec fn is_built(held: Support, candidates: [Candidate], bridges: [Placed]) -> Bool {
   :tied(tie) = held else return true
   tie.link < candidates.size
@@ -353,7 +287,7 @@ fn back_up_in_turn(
     choices = links_at[island].filter(
       link => support.loop_closed_by(supports, links[link]).any(detour => detour.island == island)
     )
-    matching = choices.filter(link => not is_crosswise(job, candidates[link].bridge))
+    matching = choices.filter(link => not candidates[link].runs_against(job))
     var best = second_bridge(job, candidates, matching, wider, backups[island])
     if best is none and kept is none and excused.has(island) {
       best = second_bridge(job, candidates, choices, wider, backups[island])

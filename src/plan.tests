@@ -142,7 +142,7 @@ fn vertical_plan(open: Region, details: [Region] = [], large_area: Int = 1_000_0
 
 fn directions(plan: Plan) -> List<Direction> { plan.bridges.map(placed => placed.bridge.direction) }
 
-test "an island with no room in the chosen direction is tied the other way, and not given up" {
+test "an island with no room in the chosen direction is tied against it, and not given up" {
   covered = vertical_plan(letter_o(), [box(0, 0, 20, 6), box(0, 24, 20, 30)])
   too_far = Plan(Job { ..job_for(letter_o()), bridge_direction: :vertical, max_bridge_length: 5 })
   too_thin = vertical_plan(box(0, 0, 20, 30).without(box(3, 6, 4, 24)))
@@ -151,14 +151,14 @@ test "an island with no room in the chosen direction is tied the other way, and 
   }
 }
 
-test "two islands that can be joined in the chosen direction share one bridge the other way" {
+test "two islands that can be joined in the chosen direction share one bridge against it" {
   letter_b = box(0, 0, 20, 40).without(Region.union([box(2, 5, 16, 15), box(1, 25, 16, 35)]))
   plan = vertical_plan(letter_b, [box(0, 0, 20, 5), box(0, 35, 20, 40)])
   expect ties(plan) == [(1, 2, 10), (2, 0, 1)]
   expect directions(plan) == [Direction.vertical, :horizontal]
 }
 
-test "a second bridge runs the other way if none fits in the chosen direction" {
+test "a second bridge runs against the chosen direction if none fits in it" {
   plan = vertical_plan(letter_o(), [box(5, 0, 20, 6), box(0, 24, 20, 30)], large_area: 1)
   expect directions(plan) == [Direction.vertical, :horizontal]
   expect plan.statuses() == [Status.supported]
@@ -171,7 +171,7 @@ fn plan_with_lanes(islands: [Region], lanes: [Region]) -> Plan {
   vertical_plan(opening.without(Region.union(islands)), details, large_area: 100)
 }
 
-test "a neighbor's bridge that's near the first is better than a further one the other way" {
+test "a neighbor's bridge that's near the first beats a further one against the direction" {
   islands = [box(5, 5, 35, 10).without(box(8, 6, 12, 10)), box(5, 15, 35, 30)]
   lanes = [box(5, 0, 7, 5), box(9, 6, 11, 15), box(30, 30, 32, 40), box(35, 8, 40, 10)]
   plan = plan_with_lanes(islands, lanes)
@@ -179,7 +179,7 @@ test "a neighbor's bridge that's near the first is better than a further one the
   expect plan.statuses() == [Status.supported, :supported]
 }
 
-test "no second bridge is turned for an island that a later neighbor's bridge serves" {
+test "no second bridge runs against the direction if a later neighbor's bridge serves" {
   islands = [box(2, 2, 12, 12), box(20, 2, 30, 12), box(10, 15, 22, 18)]
   lanes = [box(2, 0, 4, 2), box(28, 0, 30, 2), box(10, 12, 22, 15), box(0, 10, 2, 12)]
   plan = plan_with_lanes(islands, lanes)
@@ -187,7 +187,7 @@ test "no second bridge is turned for an island that a later neighbor's bridge se
   expect not directions(plan).has(:horizontal) and not plan.statuses().has(:no_second_bridge)
 }
 
-test "a second bridge that has to run the other way also serves the island that it hangs from" {
+test "a second bridge that runs against the direction also serves the island that it hangs from" {
   islands = [box(2, 2, 12, 12), box(2, 13, 12, 23)]
   plan = plan_with_lanes(islands, [box(2, 0, 12, 2), box(6, 12, 8, 13), box(0, 20, 2, 22)])
   expect ties(plan) == [(1, 0, 2), (2, 1, 1), (2, 0, 2)]

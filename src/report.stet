@@ -1,10 +1,11 @@
 // Describes a plan for a person to read.
 import printf
 import ./bounds { Bounds }
+import ./bridge { Placed }
 import ./fraction { Fraction }
 import ./geometry { Vertex }
 import ./job { Job }
-import ./plan { Placed, Plan, Status }
+import ./plan { Plan, Status }
 import ./stencil { frame }
 
 pub fn write(job: Job, plan: Plan) -> Text {

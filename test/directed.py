@@ -13,7 +13,7 @@ def main(job_count):
         chosen = ("vertical", "horizontal")[seed % 2]
         for plan in plans_for(draw_job, seed, bridge_direction=chosen):
             for bridge in plan["bridges"]:
-                way = "matching" if bridge["direction"] == chosen else "turned"
+                way = "matching" if bridge["direction"] == chosen else "against"
                 seen[way, "second" if bridge["is_second"] else "first"] += 1
     print(dict(seen))
     assert len(seen) == 4 and min(seen.values()) >= job_count / 5, "the jobs are too plain to show much"

@@ -182,7 +182,7 @@ def check_second_bridge(job, plan, first, possible, sheet):
     if is_against(job, second["direction"]):
         earlier = {"bridges": plan["bridges"][: plan["bridges"].index(second)]}
         others = [b.parts for b in matching] + [sides_of(b, sheet) for b in backups_of(earlier, first)]
-        assert not any(is_apart(parts, *ladder[-1]) for parts in others), "a second bridge is turned needlessly"
+        assert not any(is_apart(parts, *ladder[-1]) for parts in others), "a second bridge needlessly runs against the direction"
     else:
         choices = matching
     sides = sides_of(second, sheet)
