@@ -1,4 +1,5 @@
 // Turns a job into bridges and revised outlines.
+import ./backup { survives_tear }
 import ./bridge { Bridge, Placed }
 import ./candidate { Candidate, find_candidates, has_right_size, has_room, links_of }
 import ./contact
@@ -7,10 +8,8 @@ import ./fraction { Fraction }
 import ./job { Job }
 import ./load
 import ./region { Region, Ring }
-import ./spacing { Spacing }
-import ./spans { Span }
 import ./stencil { Island, Stencil, frame, frees_only }
-import ./support { Support, Tie }
+import ./support { Support }
 
 pub type Status = supported | no_second_bridge | unsupported
 
@@ -32,12 +31,6 @@ spec fn is_bridged(bridges: [Placed], supports: [Support], piece: Int) -> Bool {
   supports[piece] is :tied(tie)
     and support.leads_to_frame(supports, tie)
     and any placed in bridges { support.joins(placed.bridge.pieces, piece, tie.parent) }
-}
-
-spec fn survives_tear(bridges: [Placed], supports: [Support], island: Int) -> Bool {
-  any placed in bridges {
-    placed.is_second and support.backs_up(supports, placed.bridge.pieces, island)
-  }
 }
 
 // The bridge crosses a split of the pieces, and none of the corridors that has room does. So no
@@ -141,7 +134,7 @@ pub fn Plan.new(job: Job) -> Plan {
   }
 
   is_large = load.find_large(stencil.islands, supports, job.large_island_area)
-  (seconds, lacking_second) = second_bridges(job, stencil, candidates, supports, is_large)
+  (seconds, lacking_second) = backup.place_seconds(job, stencil, candidates, supports, is_large)
   bridges = first_bridges(candidates, supports) + seconds
   if not contact.all_land(bridges.map(placed => placed.bridge), stencil) {
     panic("a bridge doesn't meet material across its full width")
@@ -207,147 +200,6 @@ fn first_bridges(candidates: [Candidate], supports: [Support]) -> List<Placed> {
   }
 
   bridges
-}
-
-// A bridge on an island that starts another route to the frame. It may have been placed for a
-// neighbor. It crosses the corridor of the candidate whose number is `link`.
-type Backup { link: Size, band: Span }
-
-// An island that has no room in the chosen direction may yet be served by a neighbor whose turn
-// comes later. So it's only excused from that direction once a whole round has left it lacking.
-fn second_bridges(
-  job: Job,
-  stencil: Stencil,
-  candidates: [Candidate],
-  supports: [Support],
-  is_large: [Bool],  // There's one for each island.
-) -> (List<Placed>, Set<Int>) {
-  proved require support.is_tree(supports), supports.size == stencil.islands.size + 1
-  proved require is_large.size == stencil.islands.size
-  claim every placed in result.0 { placed.is_second and has_right_size(job, placed.bridge) }
-  claim every i in 0..is_large.size {
-    if supports[i + 1] is :tied(_) and is_large[i] {
-      result.1.has(i + 1) or survives_tear(result.0, supports, i + 1)
-    }
-  }
-
-  var excused = Set<Int>()
-  loop {
-    (bridges, lacking) = back_up_in_turn(job, stencil, candidates, supports, is_large, excused)
-    if job.bridge_direction is :any or excused.has_all(lacking) { return (bridges, lacking) }
-    excused.add_all(lacking)
-  }
-}
-
-// Gives each large island a backup, as far from its first bridge as it can be. Returns the new
-// bridges, and the large islands that are left with no backup that's clear of their first.
-fn back_up_in_turn(
-  job: Job,
-  stencil: Stencil,
-  candidates: [Candidate],
-  supports: [Support],
-  is_large: [Bool],
-  excused: Set<Int>,  // As a last resort, these may get a bridge against the chosen direction.
-) -> (List<Placed>, Set<Int>) {
-  proved require support.is_tree(supports), supports.size == stencil.islands.size + 1
-  proved require is_large.size == stencil.islands.size
-  claim every placed in result.0 { placed.is_second and has_right_size(job, placed.bridge) }
-  claim every i in 0..is_large.size {
-    if supports[i + 1] is :tied(_) and is_large[i] {
-      result.1.has(i + 1) or survives_tear(result.0, supports, i + 1)
-    }
-  }
-
-  var large = List<(Size, Tie)>()
-  for island, held in supports {
-    invariant every i in 0..is_large.size {
-      if i + 1 < island and supports[i + 1] is :tied(_) and is_large[i] {
-        any entry in large { entry.0 == i + 1 }
-      }
-    }
-
-    if held is :tied(tie) and is_large[island - 1] { large.push((island, tie)) }
-  }
-
-  links = links_of(candidates)
-  links_at = support.links_by_piece(supports.size, links)
-  var bridges = List<Placed>(), backups = List.filled(supports.size, List<Backup>())
-
-  // The furthest islands go first, since one's second bridge may also serve those it hangs from.
-  for (island, tie) in large.sorted_by(((_, each)) => -each.depth) {
-    invariant every piece, found in backups {
-      found.is_empty() or survives_tear(bridges, supports, piece)
-    }
-
-    spacings = spacing.widest_first(stencil.island(island), candidates[tie.link].bridge)
-    kept = find_kept(spacings, backups[island], candidates)
-    wider = spacings[..kept else spacings.size]
-    if wider.is_empty() { continue }
-
-    choices = links_at[island].filter(
-      link => support.loop_closed_by(supports, links[link]).any(detour => detour.island == island)
-    )
-    matching = choices.filter(link => not candidates[link].runs_against(job))
-    var best = second_bridge(job, candidates, matching, wider, backups[island])
-    if best is none and kept is none and excused.has(island) {
-      best = second_bridge(job, candidates, choices, wider, backups[island])
-    }
-
-    (link, second) = best else continue
-    bridges.push(Placed { bridge: second, island, is_second: true })
-    for detour in support.loop_closed_by(supports, second.pieces) {
-      backups[detour.island].push_unique(match detour.through {
-        some(first) => Backup { link: first, band: candidates[first].bridge.band }
-        none => Backup { link, band: second.band }
-      })
-    }
-  }
-
-  var lacking = Set<Int>()
-  for at, (island, tie) in large {
-    invariant every entry in large[..at] {
-      lacking.has(entry.0) or survives_tear(bridges, supports, entry.0)
-    }
-
-    spacings = spacing.widest_first(stencil.island(island), candidates[tie.link].bridge)
-    if find_kept(spacings, backups[island], candidates) is none { lacking.add(island) }
-  }
-
-  (bridges, lacking)
-}
-
-// The position of the first spacing that any of the backups keeps.
-fn find_kept(spacings: [Spacing], backups: [Backup], candidates: [Candidate]) -> Int? {
-  claim if backups.is_empty() { result is none }
-
-  spacings.find_where(
-    apart => backups.any(backup => apart.allows(candidates[backup.link].corridor, backup.band))
-  )
-}
-
-// The best bridge for the first spacing that leaves room for one, and which of the links it takes.
-// It keeps a unit from any backup in the same corridor, so that they don't merge into one.
-fn second_bridge(
-  job: Job,
-  candidates: [Candidate],
-  links: [Size],
-  spacings: [Spacing],
-  backups: [Backup],
-) -> (Size, Bridge)? {
-  claim if result is some((_, second)) { has_right_size(job, second) }
-
-  for apart in spacings {
-    found = links.filter_map(link => {
-      across = candidates[link].corridor
-      taken = backups.filter(backup => backup.link == link).map(backup => backup.band.grown(1))
-      blocked = apart.blocked_in(across) + taken
-      (link, try bridge.shortest(across, job.bridge_width, job.max_bridge_length, blocked))
-    })
-
-    if not found.is_empty() { return found.min_by(((_, second)) => second.rank()) }
-  }
-
-  none
 }
 
 fn material_of(bridges: [Placed]) -> Region {

@@ -1,6 +1,7 @@
 import sim
 import tasks
 import ./shapes { box, polygon }
+import ./spans { Span }
 
 fn job_for(open: Region, details: [Region] = []) -> Job {
   Job {
