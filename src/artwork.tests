@@ -1,24 +1,25 @@
 import ./fraction { Fraction }
+import ./inputs { on_page }
 import ./stencil { Stencil }
 
-fn on_page(content: Str) -> Text {
-  "<svg width='40mm' height='40mm' viewBox='0 0 40 40'>{content}</svg>"
+fn job_for(content: Str, settings: Settings = Settings { bridge_width: "2" }) -> Job {
+  parse(on_page(40, 40, [content]), settings)
 }
 
 fn answer(content: Str, settings: Settings = Settings { bridge_width: "2" }) -> Text {
-  _ = parse(on_page(content), settings) catch e { return e.message }
+  _ = job_for(content, settings) catch e { return e.message }
   "accepted"
 }
 
 test "sizes are given in mm and mm²" {
-  all = parse(on_page(""), Settings {
+  all = job_for("", Settings {
     bridge_width: ".5",
     max_bridge_length: "2.99",
     large_island_area: "90.01",
   })
 
   expect (all.bridge_width, all.max_bridge_length, all.large_island_area) == (50, 299, 900_100)
-  expect parse(on_page(""), Settings { bridge_width: "2" }).large_island_area == 4_000_000
+  expect job_for("").large_island_area == 4_000_000
   expect answer("", Settings { bridge_width: "200000", large_island_area: "0" }) == "accepted"
 }
 
@@ -37,7 +38,7 @@ test "a missing or broken size is refused by its option's name" {
 test "a red shape hides no black, and may run off the page" {
   content =
     "<rect x='5' y='5' width='2' height='3'/><rect x='-9' width='90' height='9' fill='red'/>"
-  given = parse(on_page(content), Settings { bridge_width: "2" })
+  given = job_for(content)
   expect given.open.area() == Fraction(200 * 300) and given.protected.area() == Fraction(9000 * 900)
 }
 
@@ -74,7 +75,7 @@ test "broken XML is refused with its place, and a name can't add a line" {
 
 fn open_when_turned(degrees: Int, content: Str) -> Region {
   turned = "<g fill-rule='evenodd' transform='rotate({degrees} 20 20)'>{content}</g>"
-  parse(on_page(turned), Settings { bridge_width: "2" }).open
+  job_for(turned).open
 }
 
 fn island_count(degrees: Int, content: Str) -> Int {

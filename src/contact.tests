@@ -1,9 +1,7 @@
 import ./geometry { Point }
 import ./region { Region }
-import ./shapes { box, polygon }
+import ./shapes { box, letter_o, polygon }
 import ./spans { Span }
-
-fn letter_o() -> Region { box(0, 0, 20, 30).without(box(5, 4, 15, 26)) }
 
 // Judges a horizontal bridge, or the same one with x and y swapped. As in a plan, an edge that's on
 // one of the stencil's lines is given that line.

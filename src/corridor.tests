@@ -1,4 +1,4 @@
-import ./shapes { box, polygon }
+import ./shapes { box, letter_o, polygon }
 
 // Describes each corridor by its pieces and its span.
 fn found(open: Region, details: [Region], direction: Direction) -> List<Text> {
@@ -9,8 +9,6 @@ fn found(open: Region, details: [Region], direction: Direction) -> List<Text> {
     })
     .sorted()
 }
-
-fn letter_o() -> Region { box(0, 0, 20, 30).without(box(5, 4, 15, 26)) }
 
 test "an O has a corridor on each side of its island" {
   expect found(letter_o(), [], :horizontal) == ["0-1 from 4 to 26", "1-0 from 4 to 26"]

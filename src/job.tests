@@ -1,6 +1,5 @@
 import ./fraction { Fraction }
-
-fn with_openings(shapes: Str) -> Text { "\{\"bridge_width\": 2, \"openings\": [{shapes}]}" }
+import ./inputs { with_openings }
 
 fn refusal(source: Str) -> Text {
   _ = parse(source) catch e { return e.message }
@@ -8,14 +7,10 @@ fn refusal(source: Str) -> Text {
 }
 
 test "openings that overlap are joined, and one may lie in another's hole" {
-  job = parse(
-    with_openings(
-      [
-        `{"name": "O", "outline": [[0,0],[9,0],[9,9],[0,9]], "holes": [[[1,1],[8,1],[8,8],[1,8]]]}`,
-        `{"outline": [[0,0],[0,3],[3,3],[3,0]]}`,
-      ].join(",")
-    )
-  )
+  job = parse(with_openings([
+    `{"name": "O", "outline": [[0,0],[9,0],[9,9],[0,9]], "holes": [[[1,1],[8,1],[8,8],[1,8]]]}`,
+    `{"outline": [[0,0],[0,3],[3,3],[3,0]]}`,
+  ]))
   expect job.open.area() == Fraction(81 - 49 + 4)
   expect job.opening_names == ["O", "openings[1]"]
   expect job.large_island_area == 400
@@ -24,17 +19,18 @@ test "openings that overlap are joined, and one may lie in another's hole" {
 test "a mistake is refused, with its place in the job" {
   expect refusal(`{"bridge_width": 0, "openings": []}`) == `"bridge_width": must be 1 to 20000000`
   expect refusal(`{"bridge_width": 1, "openings": [], "protect": []}`).contains("protect")
-  expect refusal(with_openings(`{"outline": [[0,0],[1,1]]}`))
+  expect refusal(with_openings([`{"outline": [[0,0],[1,1]]}`]))
     == `"openings[0].outline": needs at least three corners`
-  expect refusal(with_openings(`{"outline": [[0,0],[1,1],[2,2]]}`))
+  expect refusal(with_openings([`{"outline": [[0,0],[1,1],[2,2]]}`]))
     == `"openings[0].outline": encloses no area`
-  expect refusal(with_openings(`{"outline": [[0,0],[4,0],[0,4]], "holes": [[[1,1],[5,1],[1,2]]]}`))
-    == `"openings[0].holes": must lie within the outline`
+  expect refusal(with_openings([
+    `{"outline": [[0,0],[4,0],[0,4]], "holes": [[[1,1],[5,1],[1,2]]]}`,
+  ])) == `"openings[0].holes": must lie within the outline`
 }
 
 test "a coordinate is a whole number in range" {
   x = each("1.5", "10000001", "-10000001")
-  expect refusal(with_openings("\{\"outline\": [[0,0],[{x},0],[0,4]]}"))
+  expect refusal(with_openings(["\{\"outline\": [[0,0],[{x},0],[0,4]]}"]))
     .starts_with(`"openings[0].outline[1][0]": `)
 }
 
@@ -53,7 +49,7 @@ test "details may lie inside one another, and any other mistake comes before a n
   flat = `{"outline": [[0,0],[1,1],[2,2]]}`
   expect refusal("\{\"bridge_width\": 2, \"openings\": [], \"protected\": [{nested}]}")
     == "accepted"
-  expect refusal(with_openings("{nested},{flat}")) == `"openings[2].outline": encloses no area`
+  expect refusal(with_openings([nested, flat])) == `"openings[2].outline": encloses no area`
   expect refusal("\{\"bridge_width\": 2, \"openings\": [{nested}], \"protected\": [{flat}]}")
     == `"protected[0].outline": encloses no area`
 }
@@ -64,14 +60,14 @@ test "any other mistake comes before a nested hole, except for a nested opening"
   flat = `{"outline": [[0,0],[1,1],[2,2]]}`
   expect refusal("\{\"bridge_width\": 2, \"openings\": [{plate}], \"protected\": [{flat}]}")
     == `"protected[0].outline": encloses no area`
-  expect refusal(with_openings("{big_square},{small_square},{plate}"))
+  expect refusal(with_openings([big_square, small_square, plate]))
     .starts_with(`"openings[2].holes[1]": lies inside holes[0];`)
 }
 
 // Whether an opening lies inside a 20 by 20 square with these holes.
 fn is_nested(opening: Str, holes: Str) -> Bool {
   plate = "\{\"outline\": [[0,0],[20,0],[20,20],[0,20]], \"holes\": [{holes}]}"
-  refusal(with_openings("{plate},{opening}")).starts_with(`"openings[1]": lies inside openings[0]`)
+  refusal(with_openings([plate, opening])).starts_with(`"openings[1]": lies inside openings[0]`)
 }
 
 test "an opening that goes around another's hole lies inside it, unless it covers or touches that" {
@@ -83,6 +79,6 @@ test "an opening that goes around another's hole lies inside it, unless it cover
 
 test "a line that an outline doubles back along encloses nothing, and so is no border" {
   slit = `{"outline": [[0,0],[20,0],[20,20],[0,20],[0,10],[10,10],[0,10]]}`
-  expect refusal(with_openings("{slit},{small_square}")).starts_with(`"openings[1]": lies inside`)
+  expect refusal(with_openings([slit, small_square])).starts_with(`"openings[1]": lies inside`)
   expect is_nested(`{"outline": [[5,5],[15,5],[30,5],[15,5],[15,15]]}`, "")
 }

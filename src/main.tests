@@ -1,14 +1,20 @@
 // These tests run the real main on a simulated machine.
 import tasks
-import server/scenarios { CommandResult, run_command, start_command }
+import server/scenarios { CommandResult, run_command, start_command, write_file }
+import ./inputs { on_page, with_openings }
 
 const letter_o = """
   \{"bridge_width": 2, "openings": [\{"name": "O",
     "outline": [[0,0],[20,0],[20,30],[0,30]], "holes": [[[3,6],[15,6],[15,24],[9,24]]]}]}
   """
 
-fn with_tool(scene: fn()) {
+// The machine has the letter O in o.json.
+pub fn with_tool(scene: fn()) {
   scenarios.run(main, autostart: false, files: [("o.json", letter_o)], scene)
+}
+
+pub fn refused(message: Str) -> CommandResult {
+  CommandResult { exit_code: 2, stderr: "stencil-bridges: {message}\n" }
 }
 
 test "reports on a job from a file or from standard input" with scenarios {
@@ -248,20 +254,14 @@ test "small islands that hang in a chain add up to a large one" with scenarios {
 
 test "a job that can't be read exits with 2" with scenarios {
   with_tool(() => {
-    expect run_command("x")
-      == CommandResult { exit_code: 2, stderr: "stencil-bridges: \"x\": no such file or folder\n" }
-    expect run_command("", input: `{"openings": []}`)
-      == CommandResult { exit_code: 2, stderr: "stencil-bridges: \"bridge_width\": is needed\n" }
+    expect run_command("x") == refused(`"x": no such file or folder`)
+    expect run_command("", input: `{"openings": []}`) == refused(`"bridge_width": is needed`)
   })
-}
-
-fn with_openings(shapes: [Str]) -> Text {
-  `{"bridge_width": 2, "openings": [` + shapes.join(",") + "]}"
 }
 
 fn refused_as_inside(inner: Int, outer: Int) -> CommandResult {
   reason = "lies inside openings[{outer}]; list it in that shape's holes, or remove it"
-  CommandResult { exit_code: 2, stderr: "stencil-bridges: \"openings[{inner}]\": {reason}\n" }
+  refused("\"openings[{inner}]\": {reason}")
 }
 
 test "a letter's middle that's given as an opening is refused" with scenarios {
@@ -374,65 +374,55 @@ test "artwork's JSON is exact, in hundredths of a mm" with scenarios {
 }
 
 test "a shape inside another is refused by name" with scenarios {
-  sign = [
-    `<svg xmlns="http://www.w3.org/2000/svg" width="40mm" height="40mm" viewBox="0 0 40 40">`,
+  sign = on_page(40, 40, [
     `<circle id="O" cx="20" cy="20" r="15"/>`,
-    `<ellipse id="middle" cx="20" cy="20" rx="8" ry="11"/></svg>`,
-  ].join("")
+    `<ellipse id="middle" cx="20" cy="20" rx="8" ry="11"/>`,
+  ])
   message = `"middle": lies inside O; combine them into one path, or remove it`
   with_tool(() => {
-    expect run_command("--bridge-width 2", input: sign)
-      == CommandResult { exit_code: 2, stderr: "stencil-bridges: {message}\n" }
+    expect run_command("--bridge-width 2", input: sign) == refused(message)
   })
 }
 
 test "a curve may not cross the page's edge, though its control point may" with scenarios {
-  sign = [
-    `<svg xmlns="http://www.w3.org/2000/svg" width="40mm" height="40mm" viewBox="0 0 40 40">`,
+  sign = on_page(40, 40, [
     `<path id="low" d="M5 30Q10 45 15 30Z"/>`,
-    `<path id="dome" d="M10 8a10 10 0 0120 0z"/></svg>`,
-  ].join("")
+    `<path id="dome" d="M10 8a10 10 0 0120 0z"/>`,
+  ])
   message = `"dome": touches or crosses the page's edge; move it in, or enlarge the page`
   with_tool(() => {
-    expect run_command("--bridge-width 2", input: sign)
-      == CommandResult { exit_code: 2, stderr: "stencil-bridges: {message}\n" }
+    expect run_command("--bridge-width 2", input: sign) == refused(message)
   })
 }
 
 test "text is refused" with scenarios {
-  sign = [
-    `<svg xmlns="http://www.w3.org/2000/svg" width="40mm" height="40mm" viewBox="0 0 40 40">`,
+  sign = on_page(40, 40, [
     `<rect x="5" y="5" width="10" height="10"/>`,
-    `<text id="caption" x="5" y="30">BAY 4</text></svg>`,
-  ].join("")
+    `<text id="caption" x="5" y="30">BAY 4</text>`,
+  ])
   message = `"caption": is text; convert it to paths, or remove it`
   with_tool(() => {
-    expect run_command("--bridge-width 2", input: sign)
-      == CommandResult { exit_code: 2, stderr: "stencil-bridges: {message}\n" }
+    expect run_command("--bridge-width 2", input: sign) == refused(message)
   })
 }
 
 test "a white shape is refused" with scenarios {
-  sign = [
-    `<svg xmlns="http://www.w3.org/2000/svg" width="40mm" height="40mm" viewBox="0 0 40 40">`,
+  sign = on_page(40, 40, [
     `<circle cx="18" cy="20" r="12"/>`,
     `<g fill="#fff">`,
-    `<circle cx="24" cy="20" r="10"/></g></svg>`,
-  ].join("")
+    `<circle cx="24" cy="20" r="10"/></g>`,
+  ])
   message =
     `"circle 2": is filled with #fff; make it black or red, or subtract it from the shape below`
   with_tool(() => {
-    expect run_command("--bridge-width 2", input: sign)
-      == CommandResult { exit_code: 2, stderr: "stencil-bridges: {message}\n" }
+    expect run_command("--bridge-width 2", input: sign) == refused(message)
   })
 }
 
 test "a JSON job refuses the options for artwork" with scenarios {
   option = each("--bridge-width", "--max-bridge-length", "--large-island-area")
-  message = "stencil-bridges: {option}: is only for SVG artwork; set it in the JSON job instead\n"
-  with_tool(() => {
-    expect run_command("o.json {option} 2") == CommandResult { exit_code: 2, stderr: message }
-  })
+  message = "{option}: is only for SVG artwork; set it in the JSON job instead"
+  with_tool(() => { expect run_command("o.json {option} 2") == refused(message) })
 }
 
 test "artwork's report is in mm" with scenarios {
@@ -467,7 +457,8 @@ test "artwork's report is in mm" with scenarios {
       lost: 12.5
 
     """
-  scenarios.run(main, autostart: false, files: [("sign.svg", sign)], () => {
+  with_tool(() => {
+    write_file("sign.svg", sign)
     expect run_command("--bridge-width 2.5 sign.svg") == CommandResult { stdout: expected }
   })
 }
@@ -558,10 +549,8 @@ test "an area in mm² is approximate if it has more than three decimals" with sc
 }
 
 test "a speck that's pinched off where curves graze is cut away" with scenarios {
-  sign = """
-    <svg width='20mm' height='20mm' viewBox='0 0 20 20'>
-    <path d='M10 10Q11 13 12 10Z'/><path d='M10 10Q11.02 13 12 10V15H10Z'/></svg>
-    """
+  sign =
+    on_page(20, 20, [`<path d="M10 10Q11 13 12 10Z"/>`, `<path d="M10 10Q11.02 13 12 10V15H10Z"/>`])
   with_tool(() => {
     answer = run_command("--bridge-width 1", input: sign)
     expect answer.exit_code == 0 and answer.stderr == ""
@@ -723,12 +712,10 @@ test "a second bridge doesn't run against the direction to be better spaced" wit
   })
 }
 
-const rgb_sign = """
-  <svg xmlns="http://www.w3.org/2000/svg" width="40mm" height="50mm" viewBox="0 0 40 50">
-  <path id="O" fill="RGB(0, 0, 0)" fill-rule="evenodd" d="M10 10H30V40H10Z M13 17H25V34H13Z"/>
-  <rect x="10" y="34" width="20" height="6" style="fill:rgb(100%,0%,0%)"/>
-  </svg>
-  """
+const rgb_sign = on_page(40, 50, [
+  `<path id="O" fill="RGB(0, 0, 0)" fill-rule="evenodd" d="M10 10H30V40H10Z M13 17H25V34H13Z"/>`,
+  `<rect x="10" y="34" width="20" height="6" style="fill:rgb(100%,0%,0%)"/>`,
+])
 
 test "artwork takes its direction as an option" with scenarios {
   expected = """
@@ -739,7 +726,8 @@ test "artwork takes its direction as an option" with scenarios {
     </svg>
 
     """
-  scenarios.run(main, autostart: false, files: [("sign.svg", rgb_sign)], () => {
+  with_tool(() => {
+    write_file("sign.svg", rgb_sign)
     expect run_command("--bridge-width 2.5 --bridge-direction vertical sign.svg -f svg")
       == CommandResult { stdout: expected }
 
@@ -763,8 +751,7 @@ test "a JSON job refuses a direction that's given as an option" with scenarios {
   value = each("vertical", "horizontal", "any")
   message = "--bridge-direction: is only for SVG artwork; set it in the JSON job instead"
   with_tool(() => {
-    expect run_command("--bridge-direction {value}", input: letter_o)
-      == CommandResult { exit_code: 2, stderr: "stencil-bridges: {message}\n" }
+    expect run_command("--bridge-direction {value}", input: letter_o) == refused(message)
   })
 }
 
@@ -775,10 +762,7 @@ test "a hole inside another hole is refused" with scenarios {
     """
   message =
     `"openings[0].holes[1]": lies inside holes[0]; list it as a shape of its own, or remove it`
-  with_tool(() => {
-    expect run_command("", input: copyright)
-      == CommandResult { exit_code: 2, stderr: "stencil-bridges: {message}\n" }
-  })
+  with_tool(() => { expect run_command("", input: copyright) == refused(message) })
 }
 
 test "a hole that touches the one around it is accepted" with scenarios {
@@ -807,37 +791,30 @@ test "a hole that touches the one around it is accepted" with scenarios {
   })
 }
 
-fn on_square_page(content: [Str]) -> Text {
-  size = `width="110mm" height="110mm" viewBox="0 0 110 110"`
-  "<svg xmlns='http://www.w3.org/2000/svg' {size}>{content.join("")}</svg>"
-}
-
 test "a red shape in no namespace is refused" with scenarios {
-  sign = on_square_page([
+  sign = on_page(110, 110, [
     `<path fill-rule="evenodd" d="M10 10h40v40H10Z M13 20h27v20H13Z"/>`,
     `<rect id="keep" xmlns="" x="5" y="5" width="10" height="50" fill="red"/>`,
   ])
   message = `"keep": is in no namespace; give it xmlns="http://www.w3.org/2000/svg", or remove it`
   with_tool(() => {
-    expect run_command("--bridge-width 2", input: sign)
-      == CommandResult { exit_code: 2, stderr: "stencil-bridges: {message}\n" }
+    expect run_command("--bridge-width 2", input: sign) == refused(message)
   })
 }
 
 test "a style that undoes a transform is refused" with scenarios {
-  sign = on_square_page([
+  sign = on_page(110, 110, [
     `<rect id="moved" x="10" y="10" width="20" height="20" transform="translate(40)"`,
     ` style="transform:none"/>`,
   ])
   message = `"moved": its style resets transform; remove that, and whatever it's meant to undo`
   with_tool(() => {
-    expect run_command("--bridge-width 2", input: sign)
-      == CommandResult { exit_code: 2, stderr: "stencil-bridges: {message}\n" }
+    expect run_command("--bridge-width 2", input: sign) == refused(message)
   })
 }
 
 test "a tilted P whose stem and bowl just meet has an island" with scenarios {
-  sign = on_square_page([
+  sign = on_page(110, 110, [
     `<g transform="rotate(15 50 50)"><rect x="30" y="10" width="10" height="80"/>`,
     `<path d="M40 20H70V60H40V50H60V30H40Z"/></g>`,
   ])
@@ -848,7 +825,7 @@ test "a tilted P whose stem and bowl just meet has an island" with scenarios {
 }
 
 test "a bridge doesn't stop at a seam" with scenarios {
-  sign = on_square_page([
+  sign = on_page(110, 110, [
     `<g transform="rotate(15 50 50)">`,
     `<path fill-rule="evenodd" d="M30 20H70V80H30Z M34 30H60V70H34Z"/>`,
     `<rect x="15" y="25" width="15" height="50"/></g>`,
@@ -864,16 +841,16 @@ test "a dot that touches all four sides of a diamond leaves four islands" with s
   dot = `<circle cx="55" cy="55" r="24"/>`
   detail = `<rect width="45" height="110" fill="red"/>`
   with_tool(() => {
-    held = run_command("--bridge-width 2", input: on_square_page([diamond, dot]))
+    held = run_command("--bridge-width 2", input: on_page(110, 110, [diamond, dot]))
     expect held.exit_code == 0 and held.stdout.count(": supported\n") == 4
 
-    loose = run_command("--bridge-width 2", input: on_square_page([diamond, dot, detail]))
+    loose = run_command("--bridge-width 2", input: on_page(110, 110, [diamond, dot, detail]))
     expect loose.exit_code == 1 and loose.stderr.contains("UNSUPPORTED")
   })
 }
 
 test "a neck that's drawn 0.05 mm thick holds" with scenarios {
-  sign = on_square_page([
+  sign = on_page(110, 110, [
     `<rect x="30" y="10" width="10" height="80"/>`,
     `<path d="M40.05 20H70V60H40V50H60V30H40.05Z"/>`,
   ])
@@ -975,19 +952,11 @@ test "a hole that sticks out of its outline is refused" with scenarios {
       + `"holes": [[[3,6],[21,6],[21,24],[3,24]]]}`,
   ])
   message = `"openings[0].holes": must lie within the outline`
-  with_tool(() => {
-    expect run_command("", input: letter)
-      == CommandResult { exit_code: 2, stderr: "stencil-bridges: {message}\n" }
-  })
-}
-
-fn on_small_page(content: [Str]) -> Text {
-  size = `width="60mm" height="60mm" viewBox="0 0 60 60"`
-  "<svg xmlns='http://www.w3.org/2000/svg' {size}>{content.join("")}</svg>"
+  with_tool(() => { expect run_command("", input: letter) == refused(message) })
 }
 
 test "an island that's 0.04 mm thick is bridged, and one of 0.03 mm is cut away" with scenarios {
-  sign = on_small_page([
+  sign = on_page(60, 60, [
     `<path id="plate" fill-rule="evenodd"`,
     ` d="M10 10h40v40H10Z M20 20h20v.04H20Z M20 35h20v.03H20Z"/>`,
   ])
@@ -1013,7 +982,7 @@ test "an island that's 0.04 mm thick is bridged, and one of 0.03 mm is cut away"
 }
 
 test "a notch is open at its mouth, and an idle reset or stray is passed over" with scenarios {
-  sign = on_small_page([
+  sign = on_page(60, 60, [
     `<path id="U" fill-rule="evenodd" style="transform:none"`,
     ` d="M10 10h40v40H10Z M20 10h20v20H20Z"/>`,
     `<rect xmlns="" width="60" height="60" fill="none"/>`,
@@ -1040,22 +1009,20 @@ test "a notch is open at its mouth, and an idle reset or stray is passed over" w
 }
 
 test "a shape that's no more than a hairline is refused" with scenarios {
-  sign = on_small_page([`<rect id="hair" x="10" y="10" width="0.004" height="20"/>`])
+  sign = on_page(60, 60, [`<rect id="hair" x="10" y="10" width="0.004" height="20"/>`])
   message = `"hair": encloses no area; give it some, or remove it`
   with_tool(() => {
-    expect run_command("--bridge-width 2", input: sign)
-      == CommandResult { exit_code: 2, stderr: "stencil-bridges: {message}\n" }
+    expect run_command("--bridge-width 2", input: sign) == refused(message)
   })
 }
 
 test "a shape in no namespace is refused for that, and not for its reset" with scenarios {
-  sign = on_small_page([
+  sign = on_page(60, 60, [
     `<rect id="both" xmlns="" x="10" y="10" width="20" height="20" transform="translate(5)"`,
     ` style="transform:none"/>`,
   ])
   message = `"both": is in no namespace; give it xmlns="http://www.w3.org/2000/svg", or remove it`
   with_tool(() => {
-    expect run_command("--bridge-width 2", input: sign)
-      == CommandResult { exit_code: 2, stderr: "stencil-bridges: {message}\n" }
+    expect run_command("--bridge-width 2", input: sign) == refused(message)
   })
 }

@@ -21,10 +21,11 @@ fn ties(plan: Plan) -> List<(Int, Int, Int)> {
   )
 }
 
-fn letter_o() -> Region { box(0, 0, 20, 30).without(box(3, 6, 15, 24)) }
+// Its strokes are 3 thick on the left, 5 on the right, and 6 above and below.
+fn uneven_o() -> Region { box(0, 0, 20, 30).without(box(3, 6, 15, 24)) }
 
 test "an island is tied across its narrowest gap" {
-  plan = Plan(job_for(letter_o()))
+  plan = Plan(job_for(uneven_o()))
   expect ties(plan) == [(1, 0, 3)]
   expect plan.areas == Areas { before: Fraction(384), after: Fraction(378), lost: Fraction(6) }
   expect Stencil(plan.revised).islands.is_empty()
@@ -39,8 +40,8 @@ test "of equally short bridges, the one with the most room is chosen" {
 }
 
 test "a detail sends the bridge elsewhere, or leaves the island unsupported" {
-  expect ties(Plan(job_for(letter_o(), [box(1, 0, 2, 30)]))) == [(1, 0, 5)]
-  plan = Plan(job_for(letter_o(), [box(0, 0, 20, 30)]))
+  expect ties(Plan(job_for(uneven_o(), [box(1, 0, 2, 30)]))) == [(1, 0, 5)]
+  plan = Plan(job_for(uneven_o(), [box(0, 0, 20, 30)]))
   expect plan.statuses() == [Status.unsupported] and plan.areas.lost == Fraction(0)
 }
 
@@ -59,15 +60,15 @@ fn plan_with_large(area: Int, open: Region, details: [Region] = []) -> Plan {
 }
 
 test "an island of at least the large area gets a second bridge, on its far side" {
-  expect ties(plan_with_large(216, letter_o())) == [(1, 0, 3), (1, 0, 5)]
-  expect ties(plan_with_large(217, letter_o())) == [(1, 0, 3)]
+  expect ties(plan_with_large(216, uneven_o())) == [(1, 0, 3), (1, 0, 5)]
+  expect ties(plan_with_large(217, uneven_o())) == [(1, 0, 3)]
 }
 
 test "two bridges share a side if they must, but don't touch" {
-  plan = plan_with_large(1, letter_o(), [box(0, 0, 20, 30).without(box(0, 6, 3, 14))])
+  plan = plan_with_large(1, uneven_o(), [box(0, 0, 20, 30).without(box(0, 6, 3, 14))])
   expect plan.bridges.map(placed => placed.bridge.band.low) == [9, 6]
 
-  cramped = plan_with_large(1, letter_o(), [box(0, 0, 20, 30).without(box(0, 6, 3, 10))])
+  cramped = plan_with_large(1, uneven_o(), [box(0, 0, 20, 30).without(box(0, 6, 3, 10))])
   expect cramped.bridges.size == 1 and cramped.statuses() == [Status.no_second_bridge]
 }
 
@@ -84,7 +85,7 @@ test "a second bridge fits if it's a unit from the first, even inside the box ar
 
 test "an island inside a large one is no second support for it" {
   inner_ring = box(6, 18, 12, 23).without(box(7, 19, 11, 22))
-  plan = plan_with_large(100, Region.union([letter_o(), inner_ring]))
+  plan = plan_with_large(100, Region.union([uneven_o(), inner_ring]))
   expect ties(plan) == [(1, 0, 3), (2, 1, 1), (1, 0, 5)]
 }
 
@@ -128,13 +129,13 @@ fn is_stopped(job: Job, bridges: [Placed]) -> Bool {
 }
 
 test "a bridge that's over a detail or over material stops the plan" {
-  bridges = Plan(job_for(letter_o())).bridges
+  bridges = Plan(job_for(uneven_o())).bridges
   speck = box(1, 14, 2, 15)
-  expect not is_stopped(job_for(letter_o()), bridges)
+  expect not is_stopped(job_for(uneven_o()), bridges)
 
   sim.allow_panics(2)
-  expect is_stopped(job_for(letter_o(), [speck]), bridges)
-  expect is_stopped(job_for(letter_o().without(speck)), bridges)
+  expect is_stopped(job_for(uneven_o(), [speck]), bridges)
+  expect is_stopped(job_for(uneven_o().without(speck)), bridges)
 }
 
 fn vertical_plan(open: Region, details: [Region] = [], large_area: Int = 1_000_000) -> Plan {
@@ -144,8 +145,8 @@ fn vertical_plan(open: Region, details: [Region] = [], large_area: Int = 1_000_0
 fn directions(plan: Plan) -> List<Direction> { plan.bridges.map(placed => placed.bridge.direction) }
 
 test "an island with no room in the chosen direction is tied against it, and not given up" {
-  covered = vertical_plan(letter_o(), [box(0, 0, 20, 6), box(0, 24, 20, 30)])
-  too_far = Plan(Job { ..job_for(letter_o()), bridge_direction: :vertical, max_bridge_length: 5 })
+  covered = vertical_plan(uneven_o(), [box(0, 0, 20, 6), box(0, 24, 20, 30)])
+  too_far = Plan(Job { ..job_for(uneven_o()), bridge_direction: :vertical, max_bridge_length: 5 })
   too_thin = vertical_plan(box(0, 0, 20, 30).without(box(3, 6, 4, 24)))
   for plan in [covered, too_far, too_thin] {
     expect ties(plan) == [(1, 0, 3)] and directions(plan) == [Direction.horizontal]
@@ -160,7 +161,7 @@ test "two islands that can be joined in the chosen direction share one bridge ag
 }
 
 test "a second bridge runs against the chosen direction if none fits in it" {
-  plan = vertical_plan(letter_o(), [box(5, 0, 20, 6), box(0, 24, 20, 30)], large_area: 1)
+  plan = vertical_plan(uneven_o(), [box(5, 0, 20, 6), box(0, 24, 20, 30)], large_area: 1)
   expect directions(plan) == [Direction.vertical, :horizontal]
   expect plan.statuses() == [Status.supported]
 }
