@@ -4,45 +4,14 @@
 It tries points just over 0.02 mm from the true edges, where a fault would first show, on pages from
 a few mm to several metres, in user units of any size. An argument sets the number of drawings.
 """
-import cmath
 import collections
-import os
 import random
 import re
-import subprocess
 import sys
 
+import program
 import sketches
-from slabs import edges
-
-ALLOWED = 0.02
-FINE = 0.0005  # This script's own polygons are about this near to the true curves.
-
-
-def flatten(curve, low=0.0, high=1.0):
-    a, b = curve(low), curve(high)
-    if high - low < 0.2 and all(abs(curve(low + (high - low) * s) - (a + (b - a) * s)) < FINE for s in (0.25, 0.5)):
-        return [a, b]
-    middle = (low + high) / 2
-    return flatten(curve, low, middle) + flatten(curve, middle, high)[1:]
-
-
-def fills(rings, rule, p):
-    winding = 0
-    for ring in rings:
-        for a, b in edges(ring):
-            if (a.imag < p.imag) != (b.imag < p.imag):
-                if (a + (b - a) * (p.imag - a.imag) / (b.imag - a.imag)).real < p.real:
-                    winding += 1 if a.imag < b.imag else -1
-    return winding % 2 == 1 if rule == "evenodd" else winding != 0
-
-
-def is_near(rings, p, distance):
-    for ring in rings:
-        for a, b in edges(ring):
-            if a != b and abs(a + (b - a) * min(max(((p - a) / (b - a)).real, 0), 1) - p) <= distance:
-                return True
-    return False
+from curves import ALLOWED, FINE, fills, flatten, is_near, on_edge, read_rings
 
 
 def draw(rng):
@@ -65,24 +34,11 @@ def draw(rng):
     return f"<svg {page}><g transform='scale({unit})'>{markup}</g></svg>", 400 * zoom, shapes
 
 
-def read_rings(svg):
-    rings = re.findall("M([^Z]*) Z", svg)
-    return [[complex(*map(float, corner.split(","))) for corner in ring.split(" L")] for ring in rings]
-
-
-def on_edge(rng, rings):
-    """Returns a point on one of the rings, and the direction straight out from it."""
-    ring = rng.choice(rings)
-    at = rng.randrange(len(ring))
-    step = ring[at] - ring[at - 1]
-    return ring[at] - step * rng.random(), cmath.rect(1, cmath.phase(step)) * rng.choice([1j, -1j])
-
-
 def check(seed, tally):
     rng = random.Random(seed)
     markup, width, shapes = draw(rng)
-    command = [os.environ["PROGRAM"], "--bridge-width", f"{width / 1500:.2f}", "-f"]
-    cut, preview = (subprocess.run(command + [f], input=markup, capture_output=True, text=True) for f in ("svg", "preview"))
+    options = "--bridge-width", f"{width / 1500:.2f}"
+    cut, preview = (program.run(markup, *options, "-f", name) for name in ("svg", "preview"))
     if cut.returncode == 2 and "lies inside" in cut.stderr:
         black = shapes["black"]
         assert any(a is not b and fills(*b, a[0][0][0]) for a in black for b in black), (seed, cut.stderr)

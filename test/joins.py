@@ -7,15 +7,14 @@ islands that makes, and which seams are wholly black. An argument sets the numbe
 import cmath
 import json
 import math
-import os
 import random
-import subprocess
 import sys
 from dataclasses import dataclass
 
+import program
 import sketches
-from artwork import ALLOWED, FINE, fills, flatten, is_near, on_edge, read_rings
-from slabs import edges
+from curves import ALLOWED, FINE, fills, flatten, is_near, on_edge, read_rings
+from polygons import edges
 
 KEPT_SEEDS = [3699, 5719, 6969, 7639, 8149, 23609]  # In these, two corners on a seam nearly coincide.
 
@@ -121,9 +120,8 @@ def notched_disc(rng, s, _):
 SCENES = [letter_p, frame_and_slab, closed_c, dot_in_frame, beads, plugged_ring, wave, crescent, thin_wall, notched_disc]
 
 
-def run(markup, bridge_width, output_format):
-    command = [os.environ["PROGRAM"], "--bridge-width", f"{bridge_width:.2f}", "-f", output_format]
-    result = subprocess.run(command, input=markup, capture_output=True, text=True)
+def output_for(markup, bridge_width, output_format):
+    result = program.run(markup, "--bridge-width", f"{bridge_width:.2f}", "-f", output_format)
     assert result.returncode == ("UNSUPPORTED" in result.stderr), (markup, result.stderr)
     return result.stdout
 
@@ -150,11 +148,11 @@ def check(seed):
     markup += f" fill-rule='{scene.rule}'><path d='{data}'/></g></svg>"
     label = f"seed {seed}, {draw.__name__} with a gap of {gap}"
 
-    islands = json.loads(run(markup, size / 5, "json"))["islands"]
+    islands = json.loads(output_for(markup, size / 5, "json"))["islands"]
     assert len(islands) == scene.islands, f"{label}: {len(islands)} islands, not {scene.islands:d}"
 
     # No bridge this wide fits, so these are the outlines of the black alone.
-    outlines = read_rings(run(markup, 30 * size, "svg"))
+    outlines = read_rings(output_for(markup, 30 * size, "svg"))
     if scene.seam and gap <= 0:
         for tenths in range(2, 9):
             assert not is_near(outlines, place(scene.seam(tenths / 10)), ALLOWED), f"{label}: a seam is cut"

@@ -4,8 +4,8 @@
 CPU time is compared with a page a tenth the size, so as not to depend on the machine.
 """
 import json
-import os
-import subprocess
+
+import program
 
 MAX_SLOWDOWN = 6
 
@@ -20,11 +20,10 @@ def plan(count, columns, separator):
     paths = [f"M{5 + i % columns * 18.137} {5 + i // columns * 24.013}{LETTERS[i % 2]}" for i in range(count)]
     width, height = 19 * columns + 10, 25 * count // columns + 10
     page = f"<svg width='{width}mm' height='{height}mm' viewBox='0 0 {width} {height}'>"
-    command = [os.environ["PROGRAM"], "--bridge-width", "1", "--large-island-area", "20", "-f", "json"]
-    started = os.times().children_user
-    output = subprocess.check_output(command, input=f"{page}<path d='{separator.join(paths)}'/></svg>", text=True)
-    seconds = os.times().children_user - started
-    result = json.loads(output)
+    markup = f"{page}<path d='{separator.join(paths)}'/></svg>"
+    run, seconds = program.run_timed(markup, "--bridge-width", "1", "--large-island-area", "20", "-f", "json")
+    assert run.returncode == 0, run.stderr
+    result = json.loads(run.stdout)
     assert [island["status"] for island in result["islands"]] == ["supported"] * (count * 3 // 2)
     return result["outlines"], seconds
 

@@ -2,12 +2,12 @@
 """Checks which slanted and tangled jobs the built program refuses for an opening or a hole inside another."""
 import itertools
 import json
-import os
 import random
-import subprocess
 import sys
 
-from slabs import Sheet, edges
+import program
+from polygons import tangle
+from slabs import Sheet
 
 
 def touches(a, b):
@@ -41,7 +41,7 @@ def first_refusal(job):
 
 def check_refusal(job):
     """Returns whether the job is refused."""
-    result = subprocess.run([os.environ["PROGRAM"]], input=json.dumps(job), capture_output=True, text=True)
+    result = program.run(job)
     if refusal := first_refusal(job):
         expected = 2, "", f"stencil-bridges: {refusal[0]}\n"
         assert (result.returncode, result.stdout, result.stderr) == expected, json.dumps(job)
@@ -54,18 +54,14 @@ def random_job(rng):
     """Shapes of several sizes around one spot. On the small grid, they often touch at a point."""
     unit = rng.choice([1, 1, 1, 999_983])
 
-    def tangle(reach):
-        while True:
-            corners = range(rng.randint(3, 5))
-            ring = [[rng.randint(-reach * unit, reach * unit) for _ in "xy"] for _ in corners]
-            if sum(x0 * y1 - x1 * y0 for (x0, y0), (x1, y1) in edges(ring)):
-                return ring
+    def ring(reach):
+        return tangle(rng, reach * unit, rng.randint(3, 5))
 
     def shape(reach):
         if reach < 3 or rng.random() < 0.4:
-            return {"outline": tangle(reach), "holes": []}
+            return {"outline": ring(reach), "holes": []}
         far = reach * unit
-        holes = [tangle(rng.randint(1, reach // 2)) for _ in range(rng.randint(0, 1))]
+        holes = [ring(rng.randint(1, reach // 2)) for _ in range(rng.randint(0, 1))]
         return {"outline": [[far, 0], [0, far], [-far, 0], [0, -far]][:: rng.choice([1, -1])], "holes": holes}
 
     return {"bridge_width": unit, "openings": [shape(rng.randint(1, 7)) for _ in range(rng.randint(2, 3))]}

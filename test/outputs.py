@@ -3,7 +3,7 @@ import re
 from fractions import Fraction
 from xml.etree import ElementTree
 
-from slabs import edges
+from polygons import doubled_area
 
 NUMBER = r"-?\d+(?:\.\d+)?"
 STATUS_WORDS = {
@@ -49,8 +49,7 @@ def check_cutting_file(text, plan, sheet):
 
 
 def is_clockwise(ring):
-    points = [(Fraction(x), Fraction(y)) for x, y in ring]
-    return sum(x0 * y1 - x1 * y0 for (x0, y0), (x1, y1) in edges(points)) < 0
+    return doubled_area([(Fraction(x), Fraction(y)) for x, y in ring]) < 0
 
 
 def check_preview(text, plan):

@@ -4,7 +4,8 @@ import itertools
 import math
 from collections import namedtuple
 
-from slabs import Cell, Sheet, edges
+from polygons import edges
+from slabs import Cell, Sheet
 
 # Each of its `parts` is the corners of a trapezoid.
 Bridge = namedtuple("Bridge", "pieces direction low length parts")

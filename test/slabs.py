@@ -6,6 +6,8 @@ matters is the same throughout a trapezoid, so testing each one's middle is exac
 import itertools
 from fractions import Fraction
 
+from polygons import edges
+
 FAR = 10**8
 
 
@@ -29,10 +31,6 @@ class Cell:
 
 def area(cells):
     return sum(sum(cell.lengths()) * (cell.high - cell.low) / 2 for cell in cells)
-
-
-def edges(ring):
-    return zip(ring, ring[1:] + ring[:1])
 
 
 def x_at(edge, y):

@@ -2,17 +2,17 @@
 """Checks the built program on slanted lettering, tangled polygons and crowded openings."""
 import json
 import math
-import os
 import random
-import subprocess
 import sys
 from collections import Counter
 from fractions import Fraction
 
 import nested
 import outputs
+import program
+from polygons import edges, tangle
 from search import is_apart, possible_bridges, reach
-from slabs import Sheet, area, edges
+from slabs import Sheet, area
 
 # In these jobs, a wall passes from one piece to another at a point.
 KEPT_SEEDS = [534, 1370]
@@ -215,22 +215,15 @@ def check_plan(job, plan, sheets, possible):
 def tangled_job(rng):
     """A small grid makes edges touch and overlap. The largest one strains the arithmetic."""
     reach = rng.choice([3, 6, 10**7])
-
-    def tangle(corners):
-        while True:
-            ring = [[rng.randint(-reach, reach) for _ in "xy"] for _ in range(corners)]
-            if sum(x0 * y1 - x1 * y0 for (x0, y0), (x1, y1) in edges(ring)):
-                return ring
-
-    openings = [{"outline": tangle(rng.randint(3, 5)), "holes": []} for _ in range(rng.randint(0, 3))]
+    openings = [{"outline": tangle(rng, reach, rng.randint(3, 5)), "holes": []} for _ in range(rng.randint(0, 3))]
     if len(openings) < 3:
         square = [[-reach, -reach], [reach, -reach], [reach, reach], [-reach, reach]]
-        openings.append({"outline": square, "holes": [tangle(4), tangle(3)]})
+        openings.append({"outline": square, "holes": [tangle(rng, reach, 4), tangle(rng, reach, 3)]})
     return {
         "bridge_width": rng.randint(1, max(reach // 5, 2)),
         "large_island_area": reach**2 // 9,
         "openings": openings,
-        "protected": [{"outline": tangle(3), "holes": []} for _ in range(rng.randint(0, 1))],
+        "protected": [{"outline": tangle(rng, reach, 3), "holes": []} for _ in range(rng.randint(0, 1))],
     }
 
 
@@ -281,14 +274,9 @@ def crowded_job(rng):
     }
 
 
-def run(job, output_format):
-    command = [os.environ["PROGRAM"], "--format", output_format]
-    return subprocess.run(command, input=json.dumps(job), capture_output=True, text=True)
-
-
 def check_job(job, possible):
     try:
-        results = {name: run(job, name) for name in ("json", "svg", "preview", "report")}
+        results = {name: program.run(job, "--format", name) for name in ("json", "svg", "preview", "report")}
         assert results["json"].stdout, results["json"].stderr
         plan = json.loads(results["json"].stdout)
         rings = plan["outlines"] + [bridge["outline"] for bridge in plan["bridges"]]

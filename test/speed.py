@@ -7,11 +7,10 @@ for each corner that it cuts is compared with a square lattice's, so as not to d
 """
 import json
 import math
-import os
 import random
-import subprocess
 
-from slabs import edges
+import program
+from polygons import edges
 
 MAX_SLOWDOWN = 15
 
@@ -73,10 +72,7 @@ def page(rng, rows, has_border):
 
 
 def seconds_per_corner(openings, **options):
-    job = json.dumps({"bridge_width": 300, "openings": openings, **options})
-    started = os.times().children_user
-    result = subprocess.run([os.environ["PROGRAM"], "-f", "json"], input=job, capture_output=True, text=True)
-    seconds = os.times().children_user - started
+    result, seconds = program.run_timed({"bridge_width": 300, "openings": openings, **options}, "-f", "json")
     plan = json.loads(result.stdout)
     assert result.returncode == any(island["status"] == "unsupported" for island in plan["islands"])
     return seconds / sum(map(len, plan["outlines"]))
