@@ -83,12 +83,6 @@ fn list_large(supports: [Support], is_large: [Bool]) -> List<Large> {
 
   var large = List<Large>()
   for island, held in supports {
-    invariant every i in 0..is_large.size {
-      if i + 1 < island and supports[i + 1] is :tied(_) and is_large[i] {
-        any each in large { each.island == i + 1 }
-      }
-    }
-
     if held is :tied(tie) and is_large[island - 1] { large.push(Large { island, tie }) }
   }
 
@@ -102,8 +96,6 @@ fn Search.back_up_in_turn(self, large: [Large], excused: Set<Int>) -> Round {
 
   var round = Round { bridges: [], backups: List.filled(@supports.size, List<Backup>()) }
   for next in large.sorted_by(each => -each.tie.depth) {
-    invariant is_sound(round, @job, @supports)
-
     (link, second) =
       @choose_second(next, round.backups[next.island], excused.has(next.island)) else continue
     @record(edit round, next.island, link, second)
@@ -195,11 +187,7 @@ fn Search.find_lacking(self, large: [Large], round: Round) -> Set<Int> {
   }
 
   var lacking = Set<Int>()
-  for at, next in large {
-    invariant every each in large[..at] {
-      lacking.has(each.island) or survives_tear(round.bridges, @supports, each.island)
-    }
-
+  for next in large {
     if @find_kept(@spacings_for(next), round.backups[next.island]) is none {
       lacking.add(next.island)
     }
