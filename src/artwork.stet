@@ -51,6 +51,8 @@ pub fn parse(source: [u8], settings: Settings) -> Job {
     }
   }
 
+  // This lets go of the shapes, before the step that needs the most memory.
+  drawn = joined.into_linework()
   openings = Layers(black)
   refuse_nested(openings, opening_names)
   Job {
@@ -58,7 +60,7 @@ pub fn parse(source: [u8], settings: Settings) -> Job {
     max_bridge_length,
     large_island_area,
     bridge_direction: settings.bridge_direction else :any,
-    open: specks.cut_away(openings.union(), joined.drawn, sheet),
+    open: specks.cut_away(openings.union(), drawn, sheet),
     protected: Region.union(red),
     opening_names,
     page: sheet,

@@ -21,13 +21,15 @@ pub fn fill_plainly(shape: Shape, number: Int, sheet: Page) -> Region {
 }
 
 // A picture's shapes, with the pins at which the black ones meet.
-pub type Joined { shapes: [Shape], pub readonly drawn: Linework, pins: Pins, sheet: Page }
+pub type Joined { shapes: [Shape], drawn: Linework, pins: Pins, sheet: Page }
 
 pub fn Joined.new(shapes: [Shape], sheet: Page) -> Joined {
   drawn = Linework(shapes)
   pins = joins.find(drawn)
   Joined { shapes, drawn, pins, sheet }
 }
+
+pub fn Joined.into_linework(take self) -> Linework { @drawn }
 
 // Fills the black shape at this position in the picture, so that it still meets all that it's drawn
 // to meet. Both sides of a thin part may be rounded to one line, which would let the material on
