@@ -45,7 +45,8 @@ pub fn find_all(elements: [Element]) -> List<Role> {
 
 fn svg_role(take name: Text, element: Element) -> Role {
   is_page = element.parent is none and element.tag == "svg"
-  Role { name, kind: if is_page { :page } else { kind_of(element.tag) }, rule: rule_in(element) }
+  kind = if is_page { Kind.page } else { kind_of(element.tag) }
+  Role { name, kind, rule: rule_in(element, kind) }
 }
 
 fn stray_role(take name: Text, element: Element) -> Role {
@@ -66,7 +67,11 @@ fn stray_role(take name: Text, element: Element) -> Role {
 // Nothing of it shows, but a browser obeys HTML's rules.
 fn editor_role(take name: Text, element: Element) -> Role {
   is_html = element.namespace == html_namespace
-  Role { name, kind: :unseen, rule: if is_html { rule_in(element) } else { none } }
+  Role {
+    name,
+    kind: :unseen,
+    rule: if is_html { rule_in(element, kind_of(element.tag)) } else { none },
+  }
 }
 
 fn kind_of(tag: Str) -> Kind {
@@ -122,12 +127,10 @@ fn names_of(elements: [Element], origins: [Origin]) -> List<Text> {
   names
 }
 
-fn rule_in(element: Element) -> Fault? {
-  kind = kind_of(element.tag)
-  relation = (element.attributes.get("rel") else "").lower_ascii()
-  if kind is :style_sheet or (element.tag == "link" and relation.contains("stylesheet")) {
-    return style_sheet()
-  }
+fn rule_in(element: Element, kind: Kind) -> Fault? {
+  links_styles = element.tag == "link"
+    and (element.attributes.get("rel") else "").lower_ascii().contains("stylesheet")
+  if kind is :style_sheet or links_styles { return style_sheet() }
 
   has_handler = element.attributes.any((name, _) => name.starts_with("on") and not name.has(':'))
   if kind is :moving or has_handler { return Fault("runs a script or an animation", "remove that") }
