@@ -37,7 +37,7 @@ The rules on artwork have two exceptions, which are among README.md's known limi
 - A painted shape is refused for having no area if its size is zero, if it lies along one line, or if rounding leaves nothing of it. A part of a larger path that has no area is ignored, even off the page. Artwork with no black shape gives an empty plan, as a job with no openings does.
 - A shape is refused if its numbers reach past 10,000 km on their way to the page, even if they cancel out, since it couldn't be placed exactly enough.
 - A fill in `rgb()` has just the numbers that README.md lists, with commas between them, so `rgb(0,0%,0)`, `rgb(0.0,0,0)` and `rgb(0 0 0)` are refused. Tabs and line breaks count as spaces.
-- A size in an option is plain digits, so `1e1` is refused. A zero counts as a decimal, so `2.500` is too.
+- A size in an option is plain digits, and trailing zeros count as decimals, so `1e1` and `2.500` are refused.
 - A file may be in UTF-8, in UTF-16 with a byte-order mark, or in ISO-8859-1 if it says so. It needn't name SVG's namespace. Its DOCTYPE may declare entities of plain text, but no default attributes.
 - An editor's own element is skipped with all that's in it, and isn't counted in the names of SVG's elements. It's one in another namespace. Where the page names SVG's, it's also one in none if SVG has no such tag, or if it's in `metadata` or an editor's element.
 - Any other element in no namespace, on such a page, is refused if it would paint as SVG or is a style sheet. In a group of them, the shape that paints is named, and its number counts SVG's elements too.
